@@ -1,0 +1,24 @@
+# Notes
+
+## Open questions
+- **May the kiosk know the true lengths?** It can't draw the lines without them, so a trial carries
+  them as drawing instructions. We take "the visitor's feedback" to be the reply to an answer, which
+  is all that the visitor reads before the reveal. A kiosk mustn't print a trial's numbers.
+- **May practice say "right" or "wrong"?** We assume so, since its pairs are obvious and the reply
+  gives no length. No other trial gets a verdict.
+- **How many failed checks are too many?** We chose two or more of eight.
+- **Does an inconclusive visit count in the gallery?** We assume not, since it has no bias to add.
+- **Is a visitor who answers everything, but leaves before the reveal, counted?** We treat that
+  visit as abandoned.
+- **Who may be a kiosk?** The spec has no sign-in, so anyone who can reach the port may.
+
+## Rules that always hold
+1. Nothing that I'm told before the reveal gives a line's true length, and after practice I'm not
+   told whether I was right.
+2. My practice answers don't affect my result, or the gallery.
+3. If I leave before the reveal, the gallery doesn't count me.
+4. If I fail more than one check, my result is inconclusive and the gallery doesn't count me.
+5. Each answer moves its own staircase toward the point where the lines look equal to me, in steps
+   that get smaller after reversals and never grow. So my result is close to my real bias.
+6. I'm counted at most once, and compared only with those who were counted before me. Once I'm told
+   that I was counted, a crash doesn't undo it.
