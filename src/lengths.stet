@@ -1,0 +1,24 @@
+// Lengths are in thousandths of the reference line, and a kiosk scales them to its screen.
+
+// The reference line is the one with tails, >---<, which looks longer to most people.
+pub const reference_length = 1_000
+
+pub const min_difference = -400
+pub const max_difference = 800
+
+// How much longer the line with arrowheads, <--->, is than the reference line.
+pub type Difference = Int where min_difference <= it <= max_difference
+
+// The difference at which the two lines look equal to a visitor. It's usually positive.
+pub type Bias = Difference
+
+// Writes a difference as a percentage of the reference line, without the percent sign.
+pub fn as_percent(difference: Difference) -> Text {
+  sign = if difference < 0 { "-" } else { "" }
+  "{sign}{difference.abs() / 10}.{difference.abs() % 10}"
+}
+
+expect as_percent(214) == "21.4"
+expect as_percent(0) == "0.0"
+expect as_percent(-5) == "-0.5"
+expect as_percent(-400) == "-40.0"
