@@ -1,12 +1,21 @@
 // Lengths are in thousandths of the reference line, and a kiosk scales them to its screen.
 
-// The reference line is the one with tails, >---<, which looks longer to most people.
+// The two lines of the Müller-Lyer illusion. To most people, the one with tails looks longer.
+pub type Figure =
+  | arrowheads  // <--->
+  | tails       // >---<
+
+pub fn Figure.other(self) -> Figure {
+  if self is :tails { :arrowheads } else { :tails }
+}
+
+// The reference line is the one with tails.
 pub const reference_length = 1_000
 
 pub const min_difference = -400
 pub const max_difference = 800
 
-// How much longer the line with arrowheads, <--->, is than the reference line.
+// How much longer the line with arrowheads is than the reference line.
 pub type Difference = Int where min_difference <= it <= max_difference
 
 // The difference at which the two lines look equal to a visitor. It's usually positive.
