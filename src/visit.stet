@@ -1,0 +1,131 @@
+// One visitor's way through the trials. Nothing here waits or saves anything.
+import ./lengths { Difference, Figure, reference_length }
+import ./plan { min_trials, Purpose, Slot }
+import ./staircase { Staircase }
+
+// An obvious pair differs by far more than any bias that a staircase can reach.
+const obviously_long = 1_800
+const obviously_short = 600
+
+pub type Place = top | bottom
+
+// The true lengths of two lines.
+pub data Pair { arrowheads: Int, tails: Int }
+
+pub fn Pair.length(self, figure: Figure) -> Int {
+  if figure is :arrowheads { @arrowheads } else { @tails }
+}
+
+pub fn pair_differing_by(difference: Difference) -> Pair {
+  Pair { arrowheads: reference_length + difference, tails: reference_length }
+}
+
+fn obvious_pair(longer: Figure) -> Pair {
+  match longer {
+    :arrowheads => Pair { arrowheads: obviously_long, tails: obviously_short }
+    :tails => Pair { arrowheads: obviously_short, tails: obviously_long }
+  }
+}
+
+// Trials are numbered from 1.
+pub data Trial { number: Int, purpose: Purpose, top: Figure, pair: Pair }
+
+pub fn Trial.figure_at(self, place: Place) -> Figure {
+  claim (result == @top) == (place is :top)
+
+  if place is :top { @top } else { @top.other() }
+}
+
+pub data Response { trial: Trial, looked_longer: Figure }
+
+// All that a visitor is told about an answer. It has no room for a length.
+pub type Feedback = right | wrong | recorded
+
+pub type Refusal =
+  | wrong_trial  // The answer isn't to the current trial. It may be a second tap.
+
+pub type Visit {
+  plan: List<Slot>,
+  answered: Size = 0,
+
+  // The result depends on these alone, and practice changes none of them.
+  rising: Staircase = Staircase(-200),
+  falling: Staircase = Staircase(600),
+  pub readonly responses: List<Response> = [],
+}
+
+pub fn Visit.new(seed: u64) -> Visit { Visit { plan: plan.shuffled(seed) } }
+
+// The trial that's waiting for an answer, or none once they're over.
+pub fn Visit.trial(self) -> Trial? {
+  if @answered >= min_trials and @rising.is_settled() and @falling.is_settled() { return none }
+
+  slot = try @plan.get(@answered)
+  pair = match slot.purpose {
+    :practice(longer) | :check(longer) => obvious_pair(longer)
+    :staircase(:rising) => pair_differing_by(@rising.difference)
+    :staircase(:falling) => pair_differing_by(@falling.difference)
+  }
+
+  Trial { number: @answered + 1, purpose: slot.purpose, top: slot.top, pair }
+}
+
+// Takes the place of the line that looked longer in the trial with this number.
+pub fn Visit.answer(edit self, number: Int, place: Place) -> Feedback {
+  spec before = old self
+
+  // Only the current trial can be answered, and only once.
+  claim succeeds == (before.trial() is some(asked) and asked.number == number)
+  claim if succeeds { @answered == number } else { identical(self, before) }
+
+  claim if succeeds and before.trial() is some(asked) {
+    spec picked = asked.figure_at(place)
+
+    if asked.purpose is :practice(_) {
+      // Practice leaves no trace, and says whether the line that was picked is really longer.
+      identical(self, Visit { ..before, answered: @answered })
+        and result
+          == if asked.pair.length(picked) > asked.pair.length(picked.other()) {
+            Feedback.right
+          } else {
+            Feedback.wrong
+          }
+    } else {
+      // Every other answer is kept, and gets the same feedback whatever was shown or picked.
+      @responses == before.responses + [Response { trial: asked, looked_longer: picked }]
+        and result is :recorded
+    }
+  }
+
+  // An answer goes to the staircase that asked for it, and to no other.
+  claim if succeeds and before.trial() is some(asked) {
+    if asked.purpose is :staircase(:rising) {
+      @rising.last_answer == asked.figure_at(place)
+    } else {
+      @rising == before.rising
+    }
+  }
+
+  claim if succeeds and before.trial() is some(asked) {
+    if asked.purpose is :staircase(:falling) {
+      @falling.last_answer == asked.figure_at(place)
+    } else {
+      @falling == before.falling
+    }
+  }
+
+  trial = @trial() else fail Refusal.wrong_trial
+  if number != trial.number { fail Refusal.wrong_trial }
+
+  looked_longer = trial.figure_at(place)
+  @answered += 1
+  match trial.purpose {
+    :practice(longer) => return if looked_longer == longer { :right } else { :wrong }
+    :check(_) => {}
+    :staircase(:rising) => @rising.record(looked_longer)
+    :staircase(:falling) => @falling.record(looked_longer)
+  }
+
+  @responses.push(Response { trial, looked_longer })
+  :recorded
+}
