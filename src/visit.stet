@@ -1,11 +1,13 @@
 // One visitor's way through the trials. Nothing here waits or saves anything.
-import ./lengths { Difference, Figure, reference_length }
+import ./lengths { Bias, Difference, Figure, reference_length }
 import ./plan { min_trials, Purpose, Slot }
 import ./staircase { Staircase }
 
 // An obvious pair differs by far more than any bias that a staircase can reach.
 const obviously_long = 1_800
 const obviously_short = 600
+
+const max_failed_checks = 1
 
 pub type Place = top | bottom
 
@@ -128,4 +130,60 @@ pub fn Visit.answer(edit self, number: Int, place: Place) -> Feedback {
 
   @responses.push(Response { trial, looked_longer })
   :recorded
+}
+
+// ## The result
+
+// Only a finished visit can make one of these, and the gallery accepts nothing else.
+pub type Measurement { pub readonly bias: Bias }
+
+pub type Doubt =
+  | failed_checks  // The visitor picked the obviously shorter line too often.
+  | unsettled      // A staircase didn't reverse often enough to give an estimate.
+
+pub type Outcome = measured(Measurement) | inconclusive(Doubt)
+
+pub fn Visit.checks_taken(self) -> Int {
+  @responses.count(response => response.trial.purpose is :check(_))
+}
+
+pub fn Visit.checks_failed(self) -> Int { @responses.count(response => response.fails_check()) }
+
+fn Response.fails_check(self) -> Bool {
+  @trial.purpose is :check(_)
+    and @trial.pair.length(@looked_longer) < @trial.pair.length(@looked_longer.other())
+}
+
+// This is none until the last trial has been answered.
+pub fn Visit.outcome(self) -> Outcome? {
+  claim (result is none) == (@trial() is not none)
+
+  spec is_careless = @responses.count(response => picked_shorter_in_check(response)) >= 2
+
+  claim if result is some(outcome) {
+    match outcome {
+      :inconclusive(:failed_checks) => is_careless
+      :inconclusive(:unsettled) =>
+        not is_careless and (@rising.reversals.size < 6 or @falling.reversals.size < 6)
+      :measured(measurement) => not is_careless
+        and @rising.estimate() is some(one)
+        and @falling.estimate() is some(other)
+        and measurement.bias == (one + other) / 2
+    }
+  }
+
+  if @trial() is not none { return none }
+  if @checks_failed() > max_failed_checks { return :inconclusive(:failed_checks) }
+
+  rising = @rising.estimate() else return :inconclusive(:unsettled)
+  falling = @falling.estimate() else return :inconclusive(:unsettled)
+  :measured(Measurement { bias: (rising + falling) / 2 })
+}
+
+spec fn picked_shorter_in_check(response: Response) -> Bool {
+  pair = response.trial.pair
+  response.trial.purpose is :check(_) and match response.looked_longer {
+    :arrowheads => pair.arrowheads < pair.tails
+    :tails => pair.tails < pair.arrowheads
+  }
 }

@@ -1,3 +1,4 @@
+import random
 import ./plan { Track }
 import ./visitors { looks_longer, opposite, play }
 
@@ -38,4 +39,94 @@ test "the staircases start on opposite sides, and each follows its own answers" 
   )
   expect shown[0][..6] == [800, 960, 1120, 1280, 1200, 1240]
   expect shown[1][..6] == [1600, 1440, 1280, 1120, 1200, 1280]
+}
+
+// ## The result
+
+fn bias_of(visit: Visit) -> Int? {
+  :measured(measurement) = try visit.outcome() else return none
+  measurement.bias
+}
+
+test "there's no outcome before the last answer" (seed: u64) {
+  var visit = Visit(seed)
+  while visit.trial() is some(trial) {
+    expect visit.outcome() is none
+    _ = visit.answer(trial.number, looks_longer(trial, 205))
+  }
+
+  expect visit.outcome() is some(:measured(_))
+}
+
+test "a steady visitor is measured to within two points, whatever their bias" {
+  for bias in -400..800 {
+    expect bias_of(play(u64(bias + 400), trial => looks_longer(trial, bias))) is some(found)
+      and (found - bias).abs() <= 20
+  }
+}
+
+test "nine in ten unsteady visitors are measured to within four points, and none are favored" {
+  var rng = random.new(7), errors = List<Int>()
+  for seed in 0..1_000 {
+    bias = rng.between(0, 400)
+
+    // What they see varies by about 5% of the line, and one tap in fifty is a slip.
+    visit = play(u64(seed), trial => {
+      noise = (50.0 * rng.normal()).to_int() else panic("the noise is finite")
+      place = looks_longer(trial, bias + noise)
+      if rng.chance(0.02) { opposite(place) } else { place }
+    })
+
+    if bias_of(visit) is some(found) { errors.push(found - bias) }
+  }
+
+  expect errors.count(error => error.abs() <= 40) >= 900
+  expect (errors.sum() / errors.size).abs() <= 3
+}
+
+test "practice answers don't change the result" (seed: u64, practice: [Place; 4]) {
+  careful = play(seed, trial => looks_longer(trial, 205))
+  other = play(seed, trial => practice.get(trial.number - 1) else looks_longer(trial, 205))
+  expect other.outcome() == careful.outcome() and other.responses == careful.responses
+}
+
+test "one failed check is forgiven, and two aren't" (seed: u64) {
+  to_fail = each(0..=8)
+  var failed = 0
+  visit = play(seed, trial => {
+    if trial.purpose is not :check(_) or failed == to_fail { return looks_longer(trial, 205) }
+    failed += 1
+    opposite(looks_longer(trial, 205))
+  })
+
+  expect visit.checks_taken() == 8 and visit.checks_failed() == to_fail
+  if to_fail <= 1 {
+    expect bias_of(visit) == 210
+  } else {
+    expect visit.outcome() == :inconclusive(:failed_checks)
+  }
+}
+
+test "always picking the same place or the same figure fails the checks" (seed: u64) {
+  place = each(Place.top, Place.bottom)
+  by_place = play(seed, _ => place)
+  by_figure = play(seed, trial => if trial.top is :tails { place } else { opposite(place) })
+  for visit in [by_place, by_figure] {
+    expect visit.checks_failed() == 4 and visit.outcome() == :inconclusive(:failed_checks)
+  }
+}
+
+test "fewer than one in twenty visitors who tap at random get a result" {
+  var rng = random.new(7), measured = 0
+  for seed in 0..1_000 {
+    visit = play(u64(seed), _ => if rng.chance(0.5) { :top } else { :bottom })
+    if bias_of(visit) is not none { measured += 1 }
+  }
+
+  expect measured < 50
+}
+
+test "a bias beyond the staircases' range is inconclusive, and isn't reported as its edge" {
+  bias = each(-401, 800)
+  expect play(1, trial => looks_longer(trial, bias)).outcome() == :inconclusive(:unsettled)
 }
