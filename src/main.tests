@@ -53,3 +53,84 @@ test "a shutdown doesn't wait for an idle kiosk" {
     expect receive("kiosk") == "BYE shutdown"
   })
 }
+
+// ## Trials
+
+// A trial as a kiosk reads it.
+data Drawing { number: Int, phase: Text, is_tails_on_top: Bool, top: Int, bottom: Int }
+
+fn next_drawing(kiosk: Str) -> Drawing? {
+  reply = send(kiosk, "NEXT")
+  if reply == "DONE" { return none }
+
+  ["TRIAL", number, phase, top, bottom] = reply.words().list() else panic("not a trial: {reply}")
+  is_tails_on_top = top.starts_with("top=tails:")
+  expect is_tails_on_top or top.starts_with("top=arrowheads:")
+  expect bottom.starts_with(if is_tails_on_top { "bottom=arrowheads:" } else { "bottom=tails:" })
+  Drawing {
+    number: last_number(number),
+    phase,
+    is_tails_on_top,
+    top: last_number(top),
+    bottom: last_number(bottom),
+  }
+}
+
+fn last_number(word: Str) -> Int { word.split(':').last()?.to_int() else panic("no number") }
+
+fn Drawing.looks_longer(self, bias: Int) -> Str {
+  top_gain = if @is_tails_on_top { bias } else { -bias }
+  if @top + top_gain > @bottom { "top" } else { "bottom" }
+}
+
+// Starts a visit and answers its trials, as someone with this bias would. Returns the feedback.
+fn take_trials(kiosk: Str, bias: Int, stop_after: Int = 60) -> List<Text> {
+  expect send(kiosk, "START") == "STARTED practice=4 min_trials=44 max_trials=60"
+  var feedback = List<Text>()
+  while feedback.size < stop_after and next_drawing(kiosk) is some(drawing) {
+    expect drawing.phase == if drawing.number <= 4 { "practice" } else { "test" }
+    feedback.push(send(kiosk, "ANSWER {drawing.number} {drawing.looks_longer(bias)}"))
+  }
+
+  feedback
+}
+
+test "practice gets a verdict, and every later answer gets the same words" {
+  with_server(() => {
+    feedback = take_trials("kiosk", 205)
+    expect feedback.size == 44
+    expect feedback[..4].all(line => line == "FEEDBACK right Yes, that line is longer.")
+    expect feedback[4..].all(line => line == "FEEDBACK recorded Got it.")
+    expect send("kiosk", "ANSWER 45 top") == "ERR wrong_trial"
+  })
+}
+
+test "a trial is repeated until it's answered, and a second tap is refused" {
+  with_server(() => {
+    _ = send("kiosk", "START")
+    first = next_drawing("kiosk") else panic("no trial")
+    expect next_drawing("kiosk") == first
+
+    shorter = if first.top < first.bottom { "top" } else { "bottom" }
+    expect send("kiosk", "ANSWER 1 {shorter}\nANSWER 1 {shorter}").lines() == [
+      "FEEDBACK wrong Not quite. Compare just the lines, and ignore their ends.",
+      "ERR wrong_trial",
+    ]
+    expect next_drawing("kiosk")?.number == 2
+  })
+}
+
+test "each kiosk has its own visit, which START replaces and ABANDON ends" {
+  with_server(() => {
+    _ = take_trials("east", 205, stop_after: 6)
+    expect send("west", "NEXT") == "ERR no_visit"
+    expect send("west", "ANSWER 7 top") == "ERR no_visit"
+    expect send("west", "ABANDON") == "ABANDONED"
+    expect next_drawing("east")?.number == 7
+
+    _ = send("east", "START")
+    expect next_drawing("east")?.number == 1
+    expect send("east", "ABANDON") == "ABANDONED"
+    expect send("east", "NEXT") == "ERR no_visit"
+  })
+}

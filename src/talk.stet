@@ -1,6 +1,7 @@
 // Handles one kiosk's connection: it reads each line, parses it, and sends the reply.
 import net
 import server/listener
+import ./kiosk { Kiosk }
 import ./protocol { Request }
 import ./replies
 import ./state { database }
@@ -15,18 +16,37 @@ pub const options: listener.Options = listener.Options {
 }
 
 pub fn handle_connection(edit connection: listener.Connection) {
+  var kiosk = Kiosk.new()  // When the connection ends, an unfinished visit goes with it.
   loop {
     connection.mark_idle()  // A shutdown doesn't wait for a connection that is between requests.
     line = connection.read_line(max_line_size)
 
     // A bad line closes the connection, since the client may be speaking some other protocol.
     request = protocol.parse(line) else return connection.send("BYE bad_request\n")
-    connection.send("{respond(request)}\n")
+    reply = respond(edit kiosk, request) catch reason { replies.refused(reason) }
+    connection.send("{reply}\n")
   }
 }
 
-fn respond(request: Request) -> Text {
+fn respond(edit kiosk: Kiosk, request: Request) -> Text {
+  // The reply to an answer is one of three fixed sentences, so it can't give a length.
+  claim if succeeds and request is :answer(_, _) {
+    result == replies.feedback(:right)
+      or result == replies.feedback(:wrong)
+      or result == replies.feedback(:recorded)
+  }
+
   match request {
+    :start => {
+      kiosk.start(Random.bytes(8).load_le64(0))
+      replies.started()
+    }
+    :next => if kiosk.trial() is some(trial) { replies.drawing(trial) } else { "DONE" }
+    :answer(number, place) => replies.feedback(kiosk.answer(number, place))
+    :abandon => {
+      kiosk.abandon()
+      "ABANDONED"
+    }
     :gallery => replies.statistics(database.state().gallery())
   }
 }

@@ -1,6 +1,7 @@
 // One visitor's way through the trials. Nothing here waits or saves anything.
 import ./lengths { Bias, Difference, Figure, reference_length }
 import ./plan { min_trials, Purpose, Slot }
+import ./refusal { Refusal }
 import ./staircase { Staircase }
 
 // An obvious pair differs by far more than any bias that a staircase can reach.
@@ -42,9 +43,6 @@ pub data Response { trial: Trial, looked_longer: Figure }
 
 // All that a visitor is told about an answer. It has no room for a length.
 pub type Feedback = right | wrong | recorded
-
-pub type Refusal =
-  | wrong_trial  // The answer isn't to the current trial. It may be a second tap.
 
 pub type Visit {
   plan: List<Slot>,
