@@ -134,3 +134,58 @@ test "each kiosk has its own visit, which START replaces and ABANDON ends" {
     expect send("east", "NEXT") == "ERR no_visit"
   })
 }
+
+// ## The reveal
+
+// The lines of a reveal, apart from its list of trials.
+fn summary(reply: Str) -> List<Text> {
+  reply.lines().filter(line => not line.starts_with("SAW ")).map(line => "{line}")
+}
+
+test "the reveal gives the bias, and the lengths that looked equal" {
+  with_server(() => {
+    _ = take_trials("kiosk", 205)
+    expect summary(send("kiosk", "REVEAL")) == [
+      "RESULT measured bias=21.0",
+      "CHECKS taken=8 failed=0",
+      "MATCH top=arrowheads:1210 bottom=tails:1000",
+      "SAY The lines looked equal to you when the one with arrowheads was really 21.0% longer.",
+      "END",
+    ]
+    expect send("kiosk", "REVEAL") == "ERR no_visit"
+  })
+}
+
+test "there's no reveal before the last answer, and asking doesn't spoil the visit" {
+  with_server(() => {
+    expect send("kiosk", "REVEAL") == "ERR no_visit"
+    answered = each(0, 4, 43)
+    _ = take_trials("kiosk", 205, stop_after: answered)
+    expect send("kiosk", "REVEAL") == "ERR unfinished"
+    expect next_drawing("kiosk")?.number == answered + 1
+  })
+}
+
+test "a visitor who always taps the top line is shown every test trial, but gets no bias" {
+  with_server(() => {
+    _ = send("kiosk", "START")
+    var drawn = List<Text>()
+    loop {
+      reply = send("kiosk", "NEXT")
+      ["TRIAL", number, phase, top, bottom] = reply.words().list() else break
+      if phase == "test" { drawn.push("{number} {top} {bottom} picked=top") }
+      _ = send("kiosk", "ANSWER {number} top")
+    }
+
+    reply = send("kiosk", "REVEAL")
+    expect summary(reply) == [
+      "RESULT inconclusive reason=failed_checks",
+      "CHECKS taken=8 failed=4",
+      "SAY We couldn't measure your illusion, as some easy pairs were missed. Try again!",
+      "END",
+    ]
+    seen = reply.lines().filter_map(line => line.strip_prefix("SAW "))
+    expect seen.count(line => line.contains(" check ")) == 8
+    expect seen.map(line => line.replace(" check ", " ").replace(" staircase ", " ")) == drawn
+  })
+}

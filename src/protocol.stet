@@ -1,13 +1,20 @@
 // Parses a kiosk's line into a request. README.md describes the protocol.
 import ./visit { Place }
 
-pub type Request = start | next | answer(number: Int, place: Place) | abandon | gallery
+pub type Request =
+  | start
+  | next
+  | answer(number: Int, place: Place)
+  | reveal_result
+  | abandon
+  | gallery
 
 pub fn parse(line: [u8]) -> Request? {
   match (try line.utf8()).words().list() {
     ["START"] => :start
     ["NEXT"] => :next
     ["ANSWER", number, place] => :answer(try number.parse_digits(10), try Place.from_name(place))
+    ["REVEAL"] => :reveal_result
     ["ABANDON"] => :abandon
     ["GALLERY"] => :gallery
     else => none

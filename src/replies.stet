@@ -12,7 +12,11 @@ pub fn started() -> Text {
 // Tells the kiosk what to draw. It isn't told which trials are checks.
 pub fn drawing(trial: Trial) -> Text {
   phase = if trial.purpose is :practice(_) { "practice" } else { "test" }
-  "TRIAL {trial.number} {phase} top={line_at(trial, :top)} bottom={line_at(trial, :bottom)}"
+  "TRIAL {trial.number} {phase} {both_lines(trial)}"
+}
+
+pub fn both_lines(trial: Trial) -> Text {
+  "top={line_at(trial, :top)} bottom={line_at(trial, :bottom)}"
 }
 
 fn line_at(trial: Trial, place: Place) -> Text {

@@ -4,6 +4,7 @@ import server/listener
 import ./kiosk { Kiosk }
 import ./protocol { Request }
 import ./replies
+import ./report
 import ./state { database }
 
 const max_line_size = 256
@@ -43,11 +44,20 @@ fn respond(edit kiosk: Kiosk, request: Request) -> Text {
     }
     :next => if kiosk.trial() is some(trial) { replies.drawing(trial) } else { "DONE" }
     :answer(number, place) => replies.feedback(kiosk.answer(number, place))
+    :reveal_result => reveal_result(edit kiosk)
     :abandon => {
       kiosk.abandon()
       "ABANDONED"
     }
     :gallery => replies.statistics(database.state().gallery())
+  }
+}
+
+fn reveal_result(edit kiosk: Kiosk) -> Text {
+  finished = kiosk.finish()
+  match finished.outcome {
+    :measured(measurement) => report.measured(finished.visit, measurement.bias)
+    :inconclusive(doubt) => report.inconclusive(finished.visit, doubt)
   }
 }
 

@@ -1,0 +1,54 @@
+// Words the reveal. Its SAY lines are for the visitor to read, and the rest are for the kiosk.
+import ./lengths { as_percent, Bias }
+import ./replies
+import ./visit { Doubt, pair_differing_by, Place, Response, Visit }
+
+pub fn measured(played: Visit, bias: Bias) -> Text {
+  pair = pair_differing_by(bias)
+  ending_with_trials(played, [
+    "RESULT measured bias={as_percent(bias)}",
+    checks(played),
+    "MATCH top=arrowheads:{pair.arrowheads} bottom=tails:{pair.tails}",
+    "SAY {explain_bias(bias)}",
+  ])
+}
+
+pub fn inconclusive(played: Visit, doubt: Doubt) -> Text {
+  ending_with_trials(played, [
+    "RESULT inconclusive reason={doubt.name}",
+    checks(played),
+    "SAY We couldn't measure your illusion, as {explain_doubt(doubt)}. Try again!",
+  ])
+}
+
+fn ending_with_trials(played: Visit, summary: List<Text>) -> Text {
+  (summary + played.responses.map(response => seen(response)) + ["END"]).join("\n")
+}
+
+fn checks(played: Visit) -> Text {
+  "CHECKS taken={played.checks_taken()} failed={played.checks_failed()}"
+}
+
+fn seen(response: Response) -> Text {
+  trial = response.trial
+  kind = if trial.purpose is :check(_) { "check" } else { "staircase" }
+  picked: Place = if response.looked_longer == trial.top { :top } else { :bottom }
+  "SAW {trial.number} {kind} {replies.both_lines(trial)} picked={picked.name}"
+}
+
+fn explain_bias(bias: Bias) -> Text {
+  if bias == 0 {
+    return "The lines looked equal to you just when they really were."
+  }
+
+  gap = "{as_percent(bias.abs())}% {if bias > 0 { "longer" } else { "shorter" }}"
+  "The lines looked equal to you when the one with arrowheads was really {gap}."
+}
+
+expect explain_bias(-35).ends_with("really 3.5% shorter.")
+expect explain_bias(0).ends_with("really were.")
+
+table explain_doubt(doubt: Doubt) -> Str {
+  :failed_checks => "some easy pairs were missed"
+  :unsettled     => "your answers didn't settle on one length"
+}
