@@ -37,3 +37,21 @@ pub fn Gallery.median(self) -> Bias? {
 
   panic("the counts add up to their total")
 }
+
+// Where one bias stands among the gallery's visitors.
+pub data Comparison { lower: Int, same: Int, higher: Int, median: Bias? }
+
+pub fn Comparison.visitors(self) -> Int { @lower + @same + @higher }
+
+pub fn Gallery.compare(self, bias: Bias) -> Comparison {
+  // Every visitor is in exactly one of the three groups.
+  claim result.lower + result.same + result.higher == @counts.sum()
+
+  at = bias - min_difference
+  Comparison {
+    lower: @counts[..at].sum(),
+    same: @counts[at],
+    higher: @counts[at + 1..].sum(),
+    median: @median(),
+  }
+}

@@ -19,3 +19,10 @@ test "the median is the middle of the sorted biases" (biases: List<Bias>) {
   expect gallery.visitors() == biases.size
   expect gallery.median() == biases.sorted().get((biases.size - 1) / 2)
 }
+
+test "a comparison counts those below, level and above" (biases: List<Bias>, bias: Bias) {
+  comparison = gallery_of(biases).compare(bias)
+  expect comparison.lower == biases.count(other => other < bias)
+  expect comparison.same == biases.count(other => other == bias)
+  expect comparison.higher == biases.count(other => other > bias)
+}

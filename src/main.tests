@@ -1,5 +1,6 @@
 // These tests run the real main on a simulated network, disk and clock.
-import server/scenarios { checkpoint, send_sigterm, wait, write_bytes }
+import tasks
+import server/scenarios { checkpoint, close, send_sigterm, wait, write_bytes }
 
 with scenarios
 
@@ -149,10 +150,14 @@ test "the reveal gives the bias, and the lengths that looked equal" {
       "RESULT measured bias=21.0",
       "CHECKS taken=8 failed=0",
       "MATCH top=arrowheads:1210 bottom=tails:1000",
+      "EARLIER visitors=0 median=none lower=0 same=0 higher=0",
+      "COUNTED yes",
       "SAY The lines looked equal to you when the one with arrowheads was really 21.0% longer.",
+      "SAY You're the first visitor to be measured here.",
       "END",
     ]
     expect send("kiosk", "REVEAL") == "ERR no_visit"
+    expect send("kiosk", "GALLERY") == "GALLERY visitors=1 median=21.0"
   })
 }
 
@@ -181,11 +186,67 @@ test "a visitor who always taps the top line is shown every test trial, but gets
     expect summary(reply) == [
       "RESULT inconclusive reason=failed_checks",
       "CHECKS taken=8 failed=4",
+      "COUNTED no",
       "SAY We couldn't measure your illusion, as some easy pairs were missed. Try again!",
       "END",
     ]
+    expect send("kiosk", "GALLERY") == empty_gallery
+
     seen = reply.lines().filter_map(line => line.strip_prefix("SAW "))
     expect seen.count(line => line.contains(" check ")) == 8
     expect seen.map(line => line.replace(" check ", " ").replace(" staircase ", " ")) == drawn
+  })
+}
+
+// ## The gallery
+
+fn visit(kiosk: Str, bias: Int) -> Text {
+  _ = take_trials(kiosk, bias)
+  send(kiosk, "REVEAL")
+}
+
+test "a visitor is compared with the earlier ones, and not with themselves" {
+  with_server(() => {
+    for bias in [305, -45, 205, 105] { _ = visit("east", bias) }
+    lines = summary(visit("west", 205))
+    expect lines.has("EARLIER visitors=4 median=10.8 lower=2 same=1 higher=1")
+    expect lines.has(
+      "SAY Of 4 earlier visitors, 2 had a lower bias than yours and 1 a higher one."
+        + " The typical bias is 10.8%."
+    )
+    expect send("east", "GALLERY") == "GALLERY visitors=5 median=21.0"
+  })
+}
+
+test "an abandoned visit isn't counted, even if every trial was answered" {
+  with_server(() => {
+    _ = take_trials("kiosk", 205, stop_after: each(4, 20, 60))
+    match each("ABANDON", "START", "nonsense", "hang up") {
+      "hang up" => close("kiosk")
+      request => _ = send("kiosk", request)
+    }
+
+    expect not send("kiosk", "REVEAL").contains("RESULT")
+    expect send("other", "GALLERY") == empty_gallery
+  })
+}
+
+test "a visitor whose answers never settle isn't counted" {
+  with_server(() => {
+    expect visit("kiosk", 900).starts_with("RESULT inconclusive reason=unsettled\n")
+    expect send("kiosk", "GALLERY") == empty_gallery
+  })
+}
+
+test "visitors who finish at once are each counted, one after another" {
+  with_server(() => {
+    for i in 0..3 { _ = take_trials("kiosk-{i}", 205) }
+    reveals = simulate(only: [], () => tasks.map_index(3, i => send("kiosk-{i}", "REVEAL")))
+    expect reveals.map(reply => summary(reply)[3]).sorted() == [
+      "EARLIER visitors=0 median=none lower=0 same=0 higher=0",
+      "EARLIER visitors=1 median=21.0 lower=0 same=1 higher=0",
+      "EARLIER visitors=2 median=21.0 lower=0 same=2 higher=0",
+    ]
+    expect send("other", "GALLERY") == "GALLERY visitors=3 median=21.0"
   })
 }

@@ -36,4 +36,4 @@ pub fn statistics(gallery: Gallery) -> Text {
   "GALLERY visitors={gallery.visitors()} median={percent_or_none(gallery.median())}"
 }
 
-fn percent_or_none(bias: Bias?) -> Text { as_percent(bias else return "none") }
+pub fn percent_or_none(bias: Bias?) -> Text { as_percent(bias else return "none") }

@@ -1,15 +1,20 @@
 // Words the reveal. Its SAY lines are for the visitor to read, and the rest are for the kiosk.
+import ./gallery { Comparison }
 import ./lengths { as_percent, Bias }
 import ./replies
+import ./state { Entry }
 import ./visit { Doubt, pair_differing_by, Place, Response, Visit }
 
-pub fn measured(played: Visit, bias: Bias) -> Text {
+pub fn measured(played: Visit, bias: Bias, entry: Entry) -> Text {
   pair = pair_differing_by(bias)
   ending_with_trials(played, [
     "RESULT measured bias={as_percent(bias)}",
     checks(played),
     "MATCH top=arrowheads:{pair.arrowheads} bottom=tails:{pair.tails}",
+    standing(entry.earlier),
+    "COUNTED {entry.counted.name}",
     "SAY {explain_bias(bias)}",
+    "SAY {explain_standing(entry.earlier)}",
   ])
 }
 
@@ -17,6 +22,7 @@ pub fn inconclusive(played: Visit, doubt: Doubt) -> Text {
   ending_with_trials(played, [
     "RESULT inconclusive reason={doubt.name}",
     checks(played),
+    "COUNTED no",
     "SAY We couldn't measure your illusion, as {explain_doubt(doubt)}. Try again!",
   ])
 }
@@ -27,6 +33,11 @@ fn ending_with_trials(played: Visit, summary: List<Text>) -> Text {
 
 fn checks(played: Visit) -> Text {
   "CHECKS taken={played.checks_taken()} failed={played.checks_failed()}"
+}
+
+fn standing(earlier: Comparison) -> Text {
+  "EARLIER visitors={earlier.visitors()} median={replies.percent_or_none(earlier.median)}"
+    + " lower={earlier.lower} same={earlier.same} higher={earlier.higher}"
 }
 
 fn seen(response: Response) -> Text {
@@ -47,6 +58,13 @@ fn explain_bias(bias: Bias) -> Text {
 
 expect explain_bias(-35).ends_with("really 3.5% shorter.")
 expect explain_bias(0).ends_with("really were.")
+
+fn explain_standing(earlier: Comparison) -> Text {
+  median = earlier.median else return "You're the first visitor to be measured here."
+  visitors = earlier.visitors().with_noun("earlier visitor", "earlier visitors")
+  "Of {visitors}, {earlier.lower} had a lower bias than yours and {earlier.higher} a higher one."
+    + " The typical bias is {as_percent(median)}%."
+}
 
 table explain_doubt(doubt: Doubt) -> Str {
   :failed_checks => "some easy pairs were missed"

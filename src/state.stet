@@ -1,9 +1,11 @@
 // What the server saves. That's only a count for each bias, so it doesn't grow with the years and
 // says nothing about any one visitor.
+import server/rules
 import server/saved_state
 import server/store
-import ./gallery { Gallery }
+import ./gallery { Comparison, Gallery }
 import ./lengths { Bias }
+import ./visit { Measurement }
 
 data Tally { visitors: Size }
 
@@ -13,11 +15,57 @@ pub State is store.Tables
 pub const database = saved_state.Database<State>.new()
 
 pub State is saved_state.Stored {
-  fn rules(_before: State, _after: State, edit _tx: saved_state.Tx) {}
+  // This runs after every change, and nothing is saved if a rule is broken.
+  fn rules(before: State, after: State, edit tx: saved_state.Tx) {
+    nobody_is_lost = after.tallies.all_changes(
+      before.tallies,
+      (_, was, now) => (now?.visitors else 0) >= (was?.visitors else 0),
+    )
+    tx.guard_rule("no visitor leaves the gallery", nobody_is_lost)
+
+    added = after.tallies.total_change(before.tallies, tally => tally.visitors)
+    tx.guard_rule("a change counts one visitor at most", added <= 1)
+  }
 }
 
 pub fn State.gallery(self) -> Gallery {
   var gallery = Gallery.new()
   for row in @tallies.all() { gallery.set_count(row.key(), row.value().visitors) }
   gallery
+}
+
+fn State.visitors_at(self, bias: Bias) -> Size { @tallies.get(bias)?.visitors else 0 }
+
+fn State.add_visitor(edit self, bias: Bias) {
+  claim @visitors_at(bias) == (old self).visitors_at(bias) + 1
+  claim every other: Bias {
+    if other != bias { @visitors_at(other) == (old self).visitors_at(other) }
+  }
+
+  @tallies.put(bias, Tally { visitors: @visitors_at(bias) + 1 })
+}
+
+// Whether a visitor is now in the gallery. A save that fails may still have reached the disk.
+pub type Counted = yes | no | unknown
+
+pub data Entry { earlier: Comparison, counted: Counted }
+
+// Compares a visitor with the earlier ones and adds them, in one change. If that can't be saved,
+// they still get a comparison. It isn't tried again, since that could count them twice.
+pub fn enter_gallery(measurement: Measurement) -> Entry {
+  claim saved_state.Database.change.calls.size == 1
+
+  bias = measurement.bias
+  on_arrival = database.state()
+  earlier = database.change(rules.no_caller(), (state, _) => {
+    comparison = state.gallery().compare(bias)
+    state.add_visitor(bias)
+    comparison
+  }) catch e {
+    Log.line("can't save a visitor's result: {e}")
+    counted: Counted = if e.had_no_effect() { :no } else { :unknown }
+    return Entry { earlier: on_arrival.gallery().compare(bias), counted }
+  }
+
+  Entry { earlier, counted: :yes }
 }

@@ -5,7 +5,7 @@ import ./kiosk { Kiosk }
 import ./protocol { Request }
 import ./replies
 import ./report
-import ./state { database }
+import ./state { database, enter_gallery }
 
 const max_line_size = 256
 
@@ -56,7 +56,8 @@ fn respond(edit kiosk: Kiosk, request: Request) -> Text {
 fn reveal_result(edit kiosk: Kiosk) -> Text {
   finished = kiosk.finish()
   match finished.outcome {
-    :measured(measurement) => report.measured(finished.visit, measurement.bias)
+    :measured(measurement) =>
+      report.measured(finished.visit, measurement.bias, enter_gallery(measurement))
     :inconclusive(doubt) => report.inconclusive(finished.visit, doubt)
   }
 }
