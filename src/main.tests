@@ -1,6 +1,8 @@
 // These tests run the real main on a simulated network, disk and clock.
 import tasks
-import server/scenarios { checkpoint, close, send_sigterm, wait, write_bytes }
+import server/scenarios {
+  checkpoint, close, power_loss, send_sigterm, set_disk_fault, start, wait, write_bytes,
+}
 
 with scenarios
 
@@ -248,5 +250,61 @@ test "visitors who finish at once are each counted, one after another" {
       "EARLIER visitors=2 median=21.0 lower=0 same=2 higher=0",
     ]
     expect send("other", "GALLERY") == "GALLERY visitors=3 median=21.0"
+  })
+}
+
+// ## Failures
+
+test "the gallery survives a power failure, and a visit that was under way doesn't" {
+  with_server(() => {
+    expect visit("east", 205).contains("\nCOUNTED yes\n")
+    _ = take_trials("west", 305)
+
+    power_loss()
+    start([])
+    expect send("west again", "REVEAL") == "ERR no_visit"
+    expect send("west again", "GALLERY") == "GALLERY visitors=1 median=21.0"
+  })
+}
+
+test "a visitor still gets their reveal when the disk is full" {
+  with_server(() => {
+    _ = visit("kiosk", 205)
+    set_disk_fault(:full)
+    expect summary(visit("kiosk", 205))[3..5]
+      == ["EARLIER visitors=1 median=21.0 lower=0 same=1 higher=0", "COUNTED no"]
+
+    set_disk_fault(:ok)
+    expect send("kiosk", "REVEAL") == "ERR no_visit"
+    expect visit("kiosk", 205).contains("\nCOUNTED yes\n")
+    expect send("kiosk", "GALLERY") == "GALLERY visitors=2 median=21.0"
+  })
+}
+
+test "a reveal waits for a slow disk, and other kiosks carry on meanwhile" {
+  with_server(() => {
+    _ = take_trials("east", 205)
+    set_disk_fault(:slow(30s))
+    expect send("east", "REVEAL") == ""
+    expect take_trials("west", 205, stop_after: 5).size == 5
+    expect send("west", "GALLERY") == empty_gallery
+
+    set_disk_fault(:ok)
+    wait(30s)
+    expect receive("east").contains("\nCOUNTED yes\n")
+  })
+}
+
+// This runs many times, each with a different fault inside `simulate`: a crash, a power loss, a
+// full disk or a failed sync, at each write and sync in turn.
+test "whatever fails, a visitor is counted once at most, and COUNTED tells the truth" {
+  with_server(() => {
+    _ = take_trials("kiosk", 205)
+    reply = simulate(() => send("kiosk", "REVEAL"))
+
+    gallery = send("other", "GALLERY")
+    was_counted = gallery == "GALLERY visitors=1 median=21.0"
+    expect was_counted or gallery == empty_gallery
+    expect not reply.contains(if was_counted { "COUNTED no" } else { "COUNTED yes" })
   })
 }
