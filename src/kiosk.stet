@@ -3,12 +3,29 @@
 import ./refusal { Refusal }
 import ./visit { Feedback, Outcome, Place, Trial, Visit }
 
-pub type Kiosk { visit: Visit? = none }
+// A visitor who gives no answer for this long has walked away, and whoever comes next mustn't
+// finish their visit.
+const patience = 2m
 
-pub fn Kiosk.new() -> Kiosk { Kiosk {} }
+pub type Kiosk {
+  visit: Visit? = none,
+  now: MonotonicTime,
+  last_active: MonotonicTime,  // When the visit began, or got its latest answer.
+}
+
+pub fn Kiosk.new(now: MonotonicTime) -> Kiosk { Kiosk { now, last_active: now } }
+
+// Call this before each request.
+pub fn Kiosk.advance_to(edit self, now: MonotonicTime) {
+  @now = now
+  if now - @last_active >= patience { @abandon() }
+}
 
 // This abandons any visit that was under way.
-pub fn Kiosk.start(edit self, seed: u64) { @visit = Visit(seed) }
+pub fn Kiosk.start(edit self, seed: u64) {
+  @visit = Visit(seed)
+  @last_active = @now
+}
 
 pub fn Kiosk.abandon(edit self) { @visit = none }
 
@@ -19,7 +36,9 @@ pub fn Kiosk.trial(self) -> Trial? {
 
 pub fn Kiosk.answer(edit self, number: Int, place: Place) -> Feedback {
   edit current = @visit else fail Refusal.no_visit
-  current.answer(number, place)
+  feedback = current.answer(number, place)
+  @last_active = @now
+  feedback
 }
 
 pub data Finished { visit: Visit, outcome: Outcome }

@@ -233,6 +233,33 @@ test "an abandoned visit isn't counted, even if every trial was answered" {
   })
 }
 
+test "a visit is abandoned after two minutes with no answer, however busy its kiosk is" {
+  with_server(() => {
+    _ = take_trials("kiosk", 205, stop_after: each(0, 20, 60))
+    wait(110s)
+    expect send("kiosk", "NEXT") != "ERR no_visit"
+    expect send("kiosk", "ANSWER 99 top") == "ERR wrong_trial"
+
+    wait(10s)
+    for request in ["NEXT", "ANSWER 21 top", "REVEAL"] {
+      expect send("kiosk", request) == "ERR no_visit"
+    }
+
+    expect send("kiosk", "GALLERY") == empty_gallery
+    expect visit("kiosk", 205).contains("\nCOUNTED yes\n")
+  })
+}
+
+test "a slow visitor gets two more minutes with each answer" {
+  with_server(() => {
+    _ = send("kiosk", "START")
+    for number in 1..=3 {
+      wait(110s)
+      expect send("kiosk", "ANSWER {number} top").starts_with("FEEDBACK ")
+    }
+  })
+}
+
 test "a visitor whose answers never settle isn't counted" {
   with_server(() => {
     expect visit("kiosk", 900).starts_with("RESULT inconclusive reason=unsettled\n")

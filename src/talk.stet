@@ -17,13 +17,15 @@ pub const options: listener.Options = listener.Options {
 }
 
 pub fn handle_connection(edit connection: listener.Connection) {
-  var kiosk = Kiosk.new()  // When the connection ends, an unfinished visit goes with it.
+  // When the connection ends, an unfinished visit goes with it.
+  var kiosk = Kiosk(Clock.monotonic())
   loop {
     connection.mark_idle()  // A shutdown doesn't wait for a connection that is between requests.
     line = connection.read_line(max_line_size)
 
     // A bad line closes the connection, since the client may be speaking some other protocol.
     request = protocol.parse(line) else return connection.send("BYE bad_request\n")
+    kiosk.advance_to(Clock.monotonic())
     reply = respond(edit kiosk, request) catch reason { replies.refused(reason) }
     connection.send("{reply}\n")
   }
