@@ -7,8 +7,17 @@ import system
 import tasks
 import server/listener
 import server/saved_state
-import ./state { database }
+import ./kiosk { Kiosk }
+import ./state { database, enter_gallery }
 import ./talk
+
+// A request enters one visitor at most, and only with the result of a visit that it has finished.
+claim before enter_gallery(measurement) inside talk.respond {
+  not enter_gallery called
+    and any Kiosk.finish(_) returned finished { finished.outcome == :measured(measurement) }
+}
+
+claim never uses saved_state.Database.change except [enter_gallery]
 
 data Options is cli.Cli {
   listen: net.Address,  // where kiosks connect
