@@ -1,23 +1,99 @@
-// A check of the built server, for what a simulation can't show: real sockets and a real disk.
+// A check of the built server, with real sockets and a real disk. A hundred kiosks take visitors at
+// once, until every bias has been through, and then the server is killed and started again.
 import exec
 import net
 import settings
+import streams
+import tasks
 import unix
 
-fn main() {
+const kiosks = 100
+const visitors_per_kiosk = 12
+
+unique type Kiosk { socket: net.Conn, lines: streams.LineReader }
+
+fn connect(port: net.Port) -> Kiosk {
+  Kiosk { socket: net.connect("127.0.0.1", port), lines: streams.LineReader(1_000) }
+}
+
+fn Kiosk.receive(edit self) -> Text {
+  if not @socket.next_line(edit @lines) { panic("the server hung up") }
+  @lines.line().utf8_lossy()
+}
+
+fn Kiosk.ask(edit self, request: Str) -> Text {
+  @socket.add("{request}\n".bytes)
+  @receive()
+}
+
+// How long a line such as "top=tails:1000" looks to a visitor with this bias.
+fn apparent_length(line: Str, bias: Int) -> Int {
+  length = line.split(':').last()?.to_int() else panic("no length in {line}")
+  if line.contains("arrowheads") { length - bias } else { length }
+}
+
+// Plays one visit, and returns the number of earlier visitors that its reveal gives.
+fn Kiosk.visit(edit self, bias: Int) -> Int {
+  _ = @ask("START")
+  loop {
+    reply = @ask("NEXT")
+    ["TRIAL", number, _, top, bottom] = reply.words().list() else break
+    lead = apparent_length(top, bias) - apparent_length(bottom, bias)
+    is_top = lead > 0 or (lead == 0 and top.contains("tails"))
+    _ = @ask("ANSWER {number} {if is_top { "top" } else { "bottom" }}")
+  }
+
+  var report = @ask("REVEAL")
+  while not report.ends_with("\nEND") { report.add("\n{@receive()}") }
+
+  measured = 10.0 * number_after(report, "RESULT measured bias=")
+  if (measured - F64(bias)).abs() > 20.5 { panic("wrong result for a bias of {bias}: {report}") }
+  number_after(report, "EARLIER visitors=").to_int() else panic("wrong count")
+}
+
+fn number_after(report: Str, label: Str) -> F64 {
+  (_, rest) = report.cut_text(label)
+  rest?.words().first()?.to_float() else panic("no {label} in {report}")
+}
+
+fn start_server(port: net.Port) -> exec.Child {
   program = Env.get("PROGRAM") else panic("PROGRAM isn't set")
-  port = settings.port("PORT") else panic("PORT isn't set")
   command = exec.any_program(program, ["--listen", "127.0.0.1:{port}"])
   :started(server) = exec.start(command, exec.Start { output: :pipe, error: :inherit })
     else panic("the server didn't start")
   if Exec.stream(server, :output)?.next() is none { panic("the server didn't start") }
+  server
+}
 
-  kiosk = net.connect("127.0.0.1", port)
-  kiosk.add("GALLERY\n".bytes)
-  if (kiosk.next() else []) != "GALLERY visitors=0 median=none\n" { panic("wrong gallery") }
+fn read_gallery(port: net.Port) -> Text {
+  var kiosk = connect(port)
+  kiosk.ask("GALLERY")
+}
+
+fn main() {
+  port = settings.port("PORT") else panic("PORT isn't set")
+  server = start_server(port)
+
+  earlier = tasks.map_index(kiosks, i => {
+    var kiosk = connect(port), counts = List<Int>()
+    for turn in 0..visitors_per_kiosk { counts.push(kiosk.visit(-400 + turn * kiosks + i)) }
+    counts
+  })
+
+  total = kiosks * visitors_per_kiosk
+  if earlier.flat_map(counts => counts).sorted() != List.filled_by(total, i => i) {
+    panic("the visitors weren't counted one after another")
+  }
+
+  gallery = read_gallery(port)
+  if not gallery.starts_with("GALLERY visitors={total} ") { panic("wrong gallery: {gallery}") }
+
+  _ = exec.stop(server, :kill, 10s)
+  restarted = start_server(port)
+  if read_gallery(port) != gallery { panic("the gallery was lost") }
 
   // On Windows, :term is a kill.
-  stopped = exec.stop(server, :term, 10s)
+  stopped = exec.stop(restarted, :term, 10s)
   if stopped is not :exited(0) and Process.system() is not :windows {
     panic("the server didn't stop cleanly")
   }
