@@ -62,9 +62,13 @@ expect explain_bias(0).ends_with("really were.")
 fn explain_standing(earlier: Comparison) -> Text {
   median = earlier.median else return "You're the first visitor to be measured here."
   visitors = earlier.visitors().with_noun("earlier visitor", "earlier visitors")
-  "Of {visitors}, {earlier.lower} had a lower bias than yours and {earlier.higher} a higher one."
+  (lower, higher) = (earlier.lower.with_commas(), earlier.higher.with_commas())
+  "Of {visitors}, {lower} had a lower bias than yours and {higher} a higher one."
     + " The typical bias is {as_percent(median)}%."
 }
+
+expect explain_standing(Comparison { lower: 1_839, same: 17, higher: 1_092, median: 198 })
+  .starts_with("Of 2,948 earlier visitors, 1,839 had a lower bias than yours and 1,092 a higher")
 
 table explain_doubt(doubt: Doubt) -> Str {
   :failed_checks => "some easy pairs were missed"
