@@ -22,3 +22,13 @@
    that get smaller after reversals and never grow. So my result is close to my real bias.
 6. I'm counted at most once, and compared only with those who were counted before me. Once I'm told
    that I was counted, a crash doesn't undo it.
+
+## Other rules
+- "Lower" and "higher" compare signed biases, to a tenth of a point. So a visitor who is fooled the
+  opposite way ranks below one who isn't fooled at all.
+- With an even number of visitors, the median is the lower of the two in the middle.
+- Means are rounded toward zero, to a tenth of a point.
+- The two minutes run from START or the last accepted answer, so they also limit the wait for REVEAL.
+- A visitor is counted once the server acts on REVEAL, even if the reply never reaches the kiosk.
+- A reveal waits for the disk, however slow it is. Other kiosks' trials carry on meanwhile.
+- Someone who plays twice counts as two visitors.
