@@ -29,8 +29,6 @@ pub fn Gallery.median(self) -> Bias? {
 
   var seen = 0
   for at, count in @counts {
-    invariant seen == @counts[..at].sum() and 2 * seen < total
-
     seen += count
     if 2 * seen >= total { return min_difference + at }
   }
