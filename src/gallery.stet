@@ -6,13 +6,34 @@ const bias_count = max_difference - min_difference + 1
 // There's a count for every possible bias, starting with the lowest.
 pub type Gallery { counts: List<Size> = List.filled(bias_count, 0) } where counts.size == bias_count
 
-pub fn Gallery.new() -> Gallery { Gallery {} }
+pub spec fn Gallery.visitors_at(self, bias: Int) -> Int {
+  @counts.get(bias - min_difference) else 0
+}
+
+// How many visitors have a bias from `low` to `high`, including both.
+pub spec fn Gallery.visitors_between(self, low: Int, high: Int) -> Int {
+  range_list(low, high + 1).sum(bias => @visitors_at(bias))
+}
+
+pub fn Gallery.new() -> Gallery {
+  claim every bias: Bias { result.visitors_at(bias) == 0 }
+
+  Gallery {}
+}
 
 pub fn Gallery.set_count(edit self, bias: Bias, visitors: Size) {
+  claim every other: Bias {
+    @visitors_at(other) == if other == bias { visitors } else { (old self).visitors_at(other) }
+  }
+
   @counts[bias - min_difference] = visitors
 }
 
-pub fn Gallery.visitors(self) -> Int { @counts.sum() }
+pub fn Gallery.visitors(self) -> Int {
+  claim result == @visitors_between(min_difference, max_difference)
+
+  @counts.sum()
+}
 
 // Of two visitors in the middle, this gives the lower one's bias.
 pub fn Gallery.median(self) -> Bias? {
@@ -44,6 +65,11 @@ pub fn Comparison.visitors(self) -> Int { @lower + @same + @higher }
 pub fn Gallery.compare(self, bias: Bias) -> Comparison {
   // Every visitor is in exactly one of the three groups.
   claim result.lower + result.same + result.higher == @counts.sum()
+
+  claim result.lower == @visitors_between(min_difference, bias - 1)
+  claim result.same == @visitors_at(bias)
+  claim result.higher == @visitors_between(bias + 1, max_difference)
+  claim result.median == @median()
 
   at = bias - min_difference
   Comparison {
