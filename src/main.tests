@@ -220,6 +220,14 @@ test "a visitor is compared with the earlier ones, and not with themselves" {
   })
 }
 
+test "the gallery keeps the bias that was revealed, even if it's negative or extreme" {
+  with_server(() => {
+    (bias, percent) = each((-395, "-39.0"), (-45, "-5.2"), (795, "79.0"))
+    expect summary(visit("kiosk", bias))[0] == "RESULT measured bias={percent}"
+    expect send("kiosk", "GALLERY") == "GALLERY visitors=1 median={percent}"
+  })
+}
+
 test "an abandoned visit isn't counted, even if every trial was answered" {
   with_server(() => {
     _ = take_trials("kiosk", 205, stop_after: each(4, 20, 60))

@@ -21,14 +21,18 @@ pub State is saved_state.Stored {
       before.tallies,
       (_, was, now) => (now?.visitors else 0) >= (was?.visitors else 0),
     )
-    tx.guard_rule("no visitor leaves the gallery", nobody_is_lost)
+    kept_nobody_is_lost = tx.keeps_rule("no visitor leaves the gallery", nobody_is_lost)
+    proved require kept_nobody_is_lost
 
     added = after.tallies.total_change(before.tallies, tally => tally.visitors)
-    tx.guard_rule("a change counts one visitor at most", added <= 1)
+    kept_one_at_most = tx.keeps_rule("a change counts one visitor at most", added <= 1)
+    proved require kept_one_at_most
   }
 }
 
 pub fn State.gallery(self) -> Gallery {
+  claim every bias: Bias { result.visitors_at(bias) == @visitors_at(bias) }
+
   var gallery = Gallery.new()
   for row in @tallies.all() { gallery.set_count(row.key(), row.value().visitors) }
   gallery
@@ -55,16 +59,36 @@ pub data Entry { earlier: Comparison, counted: Counted }
 pub fn enter_gallery(measurement: Measurement) -> Entry {
   claim saved_state.Database.change.calls.size == 1
 
-  bias = measurement.bias
+  // The visitor is told "yes" just when the change was saved, and then gets its comparison.
+  claim every saved_state.Database<State>.change<Comparison>(_, _) returned earlier {
+    result == Entry { earlier, counted: :yes }
+  }
+
+  claim (result.counted is :yes) == (saved_state.Database.change returned _)
+
+  // Otherwise they're compared with a state that was read before the change, so can't include them.
+  claim before saved_state.Database.state(_) { saved_state.Database.change never called }
+  claim result.counted is :yes or any saved_state.Database<State>.state(_) returned saved {
+    result.earlier == saved.gallery().compare(measurement.bias)
+  }
+
   on_arrival = database.state()
   earlier = database.change(rules.no_caller(), (state, _) => {
-    comparison = state.gallery().compare(bias)
-    state.add_visitor(bias)
+    // The change adds one visitor, at the bias that was measured, and touches no other count.
+    claim every bias: Bias {
+      state.visitors_at(bias) == (old state).visitors_at(bias) + Int(bias == measurement.bias)
+    }
+
+    // They're compared with the gallery as it was, so not with themselves.
+    claim result == (old state).gallery().compare(measurement.bias)
+
+    comparison = state.gallery().compare(measurement.bias)
+    state.add_visitor(measurement.bias)
     comparison
   }) catch e {
     Log.line("can't save a visitor's result: {e}")
     counted: Counted = if e.had_no_effect() { :no } else { :unknown }
-    return Entry { earlier: on_arrival.gallery().compare(bias), counted }
+    return Entry { earlier: on_arrival.gallery().compare(measurement.bias), counted }
   }
 
   Entry { earlier, counted: :yes }
