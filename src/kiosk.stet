@@ -8,17 +8,26 @@ import ./visit { Feedback, Outcome, Place, Trial, Visit }
 const patience = 2m
 
 pub type Kiosk {
-  visit: Visit? = none,
-  now: MonotonicTime,
-  last_active: MonotonicTime,  // When the visit began, or got its latest answer.
+  pub readonly visit: Visit? = none,
+  pub readonly now: MonotonicTime,
+  pub readonly last_active: MonotonicTime,  // When the visit began, or got its latest answer.
 }
+  // No kiosk holds a visit that has gone two minutes without an answer.
+  claim @visit is none or @now - @last_active < 2m
 
-pub fn Kiosk.new(now: MonotonicTime) -> Kiosk { Kiosk { now, last_active: now } }
+pub fn Kiosk.new(now: MonotonicTime) -> Kiosk {
+  claim result.visit is none
+
+  Kiosk { now, last_active: now }
+}
 
 // Call this before each request.
 pub fn Kiosk.advance_to(edit self, now: MonotonicTime) {
-  @now = now
+  claim @now == now and @last_active == old @last_active
+  claim if now - @last_active < 2m { @visit == old @visit } else { @visit is none }
+
   if now - @last_active >= patience { @abandon() }
+  @now = now
 }
 
 // This abandons any visit that was under way.

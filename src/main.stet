@@ -19,6 +19,11 @@ claim before enter_gallery(measurement) inside talk.respond {
 
 claim never uses saved_state.Database.change except [enter_gallery]
 
+// Between requests, nothing can start, answer or finish a visit.
+claim never uses Kiosk.start except [talk.respond]
+claim never uses Kiosk.answer except [talk.respond]
+claim never uses Kiosk.finish except [talk.respond]
+
 data Options is cli.Cli {
   listen: net.Address,  // where kiosks connect
   data: cli.File?,      // the folder that holds the gallery's statistics (data by default)

@@ -17,21 +17,65 @@ pub const options: listener.Options = listener.Options {
 }
 
 pub fn handle_connection(edit connection: listener.Connection) {
+  // Every request is handled at a time that was read after its line arrived.
+  claim before respond(asked, _) {
+    last read_clock returned now
+      and asked.now == now
+      and after listener.Connection.read_line(_, _) returned _ { read_clock called }
+  }
+
   // When the connection ends, an unfinished visit goes with it.
-  var kiosk = Kiosk(Clock.monotonic())
+  var kiosk = Kiosk(read_clock())
   loop {
     connection.mark_idle()  // A shutdown doesn't wait for a connection that is between requests.
     line = connection.read_line(max_line_size)
 
     // A bad line closes the connection, since the client may be speaking some other protocol.
     request = protocol.parse(line) else return connection.send("BYE bad_request\n")
-    kiosk.advance_to(Clock.monotonic())
+    kiosk.advance_to(read_clock())
     reply = respond(edit kiosk, request) catch reason { replies.refused(reason) }
     connection.send("{reply}\n")
   }
 }
 
+// The store reads the clock too, so a claim needs this name for a connection's own readings.
+fn read_clock() -> MonotonicTime {
+  claim last Clock.monotonic returned now and result == now
+
+  Clock.monotonic()
+}
+
 fn respond(edit kiosk: Kiosk, request: Request) -> Text {
+  // A refused request changes nothing, and nor does one that only asks.
+  claim if fails or request is :next | :gallery { identical(kiosk, old kiosk) }
+
+  // ABANDON ends the visit, and START puts one with no answers in its place.
+  claim if request is :abandon { succeeds and kiosk.visit is none }
+  claim if request is :start {
+    succeeds and kiosk.visit is some(fresh) and fresh.answered == 0 and fresh.responses.is_empty()
+  }
+
+  // A visit that has ended doesn't come back.
+  claim if old kiosk.visit is none and request is not :start { kiosk.visit is none }
+
+  // START and an accepted answer restart the two minutes, and nothing else does.
+  claim kiosk.last_active
+    == if succeeds and request is :start | :answer(_, _) {
+      old kiosk.now
+    } else {
+      old kiosk.last_active
+    }
+
+  // Only REVEAL enters a visitor, and only with the result of the visit that the kiosk still held.
+  claim before enter_gallery(measurement) {
+    request is :reveal_result and (old kiosk).visit?.outcome() == :measured(measurement)
+  }
+
+  // A finished visit's REVEAL is always accepted. It ends the visit, and enters any bias.
+  claim if request is :reveal_result and (old kiosk).visit?.outcome() is some(outcome) {
+    succeeds and kiosk.visit is none and (outcome is :inconclusive(_) or enter_gallery called)
+  }
+
   // The reply to an answer is one of three fixed sentences, so it can't give a length.
   claim if succeeds and request is :answer(_, _) {
     result == replies.feedback(:right)

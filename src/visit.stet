@@ -46,7 +46,7 @@ pub type Feedback = right | wrong | recorded
 
 pub type Visit {
   plan: List<Slot>,
-  answered: Size = 0,
+  pub readonly answered: Size = 0,
 
   // The result depends on these alone, and practice changes none of them.
   rising: Staircase = Staircase(-200),
