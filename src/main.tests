@@ -138,6 +138,30 @@ test "each kiosk has its own visit, which START replaces and ABANDON ends" {
   })
 }
 
+// Starts a visit, and returns the numbers of the trials after practice that had an obvious pair.
+fn check_numbers(kiosk: Str) -> List<Int> {
+  _ = send(kiosk, "START")
+  var numbers = List<Int>()
+  while next_drawing(kiosk) is some(drawing) {
+    is_obvious = (drawing.top - drawing.bottom).abs() == 1_200
+    if drawing.phase == "test" and is_obvious { numbers.push(drawing.number) }
+    _ = send(kiosk, "ANSWER {drawing.number} {drawing.looks_longer(205)}")
+  }
+
+  numbers
+}
+
+test "the checks move for the next visitor, at another kiosk, and after a restart" {
+  with_server(() => {
+    var orders = ["east", "east", "west"].map(kiosk => check_numbers(kiosk))
+    power_loss()
+    start([])
+    orders.push(check_numbers("east again"))
+    expect orders.all(numbers => numbers.size == 8)
+    expect Set.of(orders).size == 4
+  })
+}
+
 // ## The reveal
 
 // The lines of a reveal, apart from its list of trials.

@@ -31,3 +31,12 @@ test "each staircase is shown both ways up equally often" (seed: u64) {
 }
 
 test "visitors get different orders" { expect shuffled(1) != shuffled(2) }
+
+test "any trial of a phase may come at any position in it" {
+  plans = List.filled_by(500, seed => shuffled(u64(seed)))
+  for at in 0..60 {
+    // Practice, the checks and the staircases each have four kinds of trial.
+    kinds = Set.of(plans.map(plan => plan[at]))
+    expect kinds.size == if 4 <= at < 44 { 8 } else { 4 }
+  }
+}

@@ -6,6 +6,7 @@ import ./protocol { Request }
 import ./replies
 import ./report
 import ./state { database, enter_gallery }
+import ./visit { Visit }
 
 const max_line_size = 256
 
@@ -53,6 +54,11 @@ fn respond(edit kiosk: Kiosk, request: Request) -> Text {
   claim if request is :abandon { succeeds and kiosk.visit is none }
   claim if request is :start {
     succeeds and kiosk.visit is some(fresh) and fresh.answered == 0 and fresh.responses.is_empty()
+  }
+
+  // Each visit is shuffled by 64 random bits that were drawn for it.
+  claim if request is :start {
+    any Random.bytes(size) returned drawn { size == 8 and kiosk.visit == Visit(drawn.load_le64(0)) }
   }
 
   // A visit that has ended doesn't come back.
