@@ -224,6 +224,29 @@ test "a visitor who always taps the top line is shown every test trial, but gets
   })
 }
 
+test "each SAW line repeats what was drawn and what was picked" {
+  with_server(() => {
+    _ = send("kiosk", "START")
+    var expected = List<Text>()
+    for number in 1..=60 {
+      reply = send("kiosk", "NEXT")
+      ["TRIAL", _, phase, top, bottom] = reply.words().list() else break
+      picked = if number % 3 == 0 { "top" } else { "bottom" }
+      _ = send("kiosk", "ANSWER {number} {picked}")
+
+      is_obvious = (last_number(top) - last_number(bottom)).abs() == 1_200
+      kind = if is_obvious { "check" } else { "staircase" }
+      if phase == "test" {
+        expected.push("SAW {number} {kind} {top} {bottom} picked={picked}")
+      }
+    }
+
+    expect expected.size >= 40
+    reply = send("kiosk", "REVEAL")
+    expect reply.lines().filter(line => line.starts_with("SAW ")).join("\n") == expected.join("\n")
+  })
+}
+
 // ## The gallery
 
 fn visit(kiosk: Str, bias: Int) -> Text {

@@ -41,6 +41,12 @@ fn standing(earlier: Comparison) -> Text {
 }
 
 fn seen(response: Response) -> Text {
+  claim every place: Place {
+    if response.trial.figure_at(place) == response.looked_longer {
+      result.ends_with(" picked={place.name}")
+    }
+  }
+
   trial = response.trial
   kind = if trial.purpose is :check(_) { "check" } else { "staircase" }
   picked: Place = if response.looked_longer == trial.top { :top } else { :bottom }
