@@ -1,7 +1,7 @@
 // Words each reply, without its last newline.
 import ./gallery { Gallery }
 import ./lengths { as_percent, Bias }
-import ./plan { max_trials, min_trials, practice_trials }
+import ./plan { max_trials, min_trials, practice_trials, Purpose }
 import ./refusal { Refusal }
 import ./visit { Feedback, Place, Trial }
 
@@ -11,8 +11,17 @@ pub fn started() -> Text {
 
 // Tells the kiosk what to draw. It isn't told which trials are checks.
 pub fn drawing(trial: Trial) -> Text {
+  // It's a single TRIAL line, so it has no sentence for the visitor to read.
+  claim result.starts_with("TRIAL ") and not result.has('\n')
+
   phase = if trial.purpose is :practice(_) { "practice" } else { "test" }
   "TRIAL {trial.number} {phase} {both_lines(trial)}"
+}
+
+// A trial after practice is worded in the same way whatever it's for.
+pub proof fn purpose_is_hidden(trial: Trial, other: Purpose) {
+  require trial.purpose is not :practice(_) and other is not :practice(_)
+  claim drawing(trial) == drawing(Trial { ..trial, purpose: other })
 }
 
 pub fn both_lines(trial: Trial) -> Text {

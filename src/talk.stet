@@ -1,11 +1,13 @@
 // Handles one kiosk's connection: it reads each line, parses it, and sends the reply.
 import net
 import server/listener
+import server/saved_state
 import ./kiosk { Kiosk }
 import ./protocol { Request }
+import ./refusal { Refusal }
 import ./replies
 import ./report
-import ./state { database, enter_gallery }
+import ./state { database, enter_gallery, State }
 import ./visit { Visit }
 
 const max_line_size = 256
@@ -24,6 +26,15 @@ pub fn handle_connection(edit connection: listener.Connection) {
       and asked.now == now
       and after listener.Connection.read_line(_, _) returned _ { read_clock called }
   }
+
+  // Apart from a goodbye, it sends only respond's reply, or the name of a refusal.
+  claim before listener.Connection.send(_, sent) {
+    sent == "BYE bad_request\n".bytes
+      or (last respond returned reply and sent == "{reply}\n".bytes)
+      or any reason: Refusal { sent == "ERR {reason.name}\n".bytes }
+  }
+
+  claim never uses network except [listener.Connection.read_line, listener.Connection.send]
 
   // When the connection ends, an unfinished visit goes with it.
   var kiosk = Kiosk(read_clock())
@@ -87,6 +98,29 @@ fn respond(edit kiosk: Kiosk, request: Request) -> Text {
     result == replies.feedback(:right)
       or result == replies.feedback(:wrong)
       or result == replies.feedback(:recorded)
+  }
+
+  // After practice it's always the same one, so it doesn't say whether the answer was right.
+  claim if succeeds and request is :answer(_, _) and (old kiosk).visit?.trial() is some(asked) {
+    asked.purpose is :practice(_) or result == "FEEDBACK recorded Got it."
+  }
+
+  // Only two replies have a visit's lengths: a trial to draw, and the reveal of a finished visit.
+  claim if succeeds {
+    match request {
+      :start => result == replies.started()
+      :next => if kiosk.visit?.trial() is some(trial) {
+        result == replies.drawing(trial)
+      } else {
+        result == "DONE"
+      }
+      :answer(_, _) => not result.bytes.any(byte => byte.is_digit())
+      :reveal_result => (old kiosk).visit is some(played) and played.trial() is none
+      :abandon => result == "ABANDONED"
+      :gallery => any saved_state.Database<State>.state(_) returned saved {
+        result == replies.statistics(saved.gallery())
+      }
+    }
   }
 
   match request {
