@@ -18,9 +18,21 @@ pub type Purpose = practice(longer: Figure) | check(longer: Figure) | staircase(
 
 pub data Slot { purpose: Purpose, top: Figure }
 
+pub spec fn checks_in(slots: [Slot]) -> Int { slots.count(slot => slot.purpose is :check(_)) }
+
+// Just the first four trials are practice, and even the shortest visit has all eight checks.
+pub spec fn is_complete(plan: [Slot]) -> Bool {
+  plan.size == 60
+    and (every at, slot in plan { (slot.purpose is :practice(_)) == (at < 4) })
+    and checks_in(plan) == 8
+    and every at in 44..60 { plan[at].purpose is :staircase(_) }
+}
+
 // Practice comes first. Then each round has two trials of each staircase and, unless it's a spare
 // one, a check.
 pub fn shuffled(seed: u64) -> List<Slot> {
+  claim is_complete(result)
+
   var rng = random.new(seed)
   var plan = balanced([:practice(:arrowheads), :practice(:tails)])
   rng.shuffle(edit plan)
@@ -28,10 +40,19 @@ pub fn shuffled(seed: u64) -> List<Slot> {
   var checks = balanced([:check(:arrowheads), :check(:arrowheads), :check(:tails), :check(:tails)])
   rng.shuffle(edit checks)
 
-  for _ in 0..rounds + spare_rounds {
+  for done in 0..rounds + spare_rounds {
+    invariant checks.size == max(8 - done, 0) and plan.size == 4 + 4 * done + min(done, 8)
+    invariant every slot in checks { slot.purpose is :check(_) }
+    invariant every at, slot in plan { (slot.purpose is :practice(_)) == (at < 4) }
+    invariant checks_in(plan) == min(done, 8)
+    invariant every at in 44..plan.size { plan[at].purpose is :staircase(_) }
+
     var round = balanced([:staircase(:rising), :staircase(:falling)])
+    prove checks_in(round) == 0
     if checks.pop() is some(slot) { round.push(slot) }
+    prove checks_in(round) == Int(done < 8)
     rng.shuffle(edit round)
+    prove checks_in(round) == Int(done < 8)
     plan.append(round)
   }
 
@@ -40,5 +61,8 @@ pub fn shuffled(seed: u64) -> List<Slot> {
 
 // Shows each purpose both ways up, so that a habit of picking one place favors neither figure.
 fn balanced(purposes: [Purpose]) -> List<Slot> {
+  claim result.size == 2 * purposes.size
+  claim every slot in result { purposes.has(slot.purpose) }
+
   purposes.flat_map(purpose => Figure.all.map(top => Slot { purpose, top }))
 }

@@ -16,6 +16,11 @@ pub type Place = top | bottom
 pub data Pair { arrowheads: Int, tails: Int }
 
 pub fn Pair.length(self, figure: Figure) -> Int {
+  claim result == match figure {
+    :arrowheads => @arrowheads
+    :tails => @tails
+  }
+
   if figure is :arrowheads { @arrowheads } else { @tails }
 }
 
@@ -53,11 +58,39 @@ pub type Visit {
   falling: Staircase = Staircase(600),
   pub readonly responses: List<Response> = [],
 }
+  claim plan.is_complete(@plan) and @answered <= @plan.size
+
+  // The record has every trial since practice, and none of practice.
+  claim @responses.size == max(@answered - 4, 0)
+  claim every response in @responses { response.trial.purpose is not :practice(_) }
+  claim @answered <= @plan.size
+    and @responses.count(response => response.trial.purpose is :check(_))
+      == plan.checks_in(@plan[..@answered])
 
 pub fn Visit.new(seed: u64) -> Visit { Visit { plan: plan.shuffled(seed) } }
 
 // The trial that's waiting for an answer, or none once they're over.
 pub fn Visit.trial(self) -> Trial? {
+  // The trials end once both staircases have settled, but never before 44 or after 60.
+  claim (result is none)
+    == (@answered == 60
+      or (@answered >= 44 and @rising.reversals.size >= 6 and @falling.reversals.size >= 6))
+
+  claim if result is some(trial) {
+    trial.number == @answered + 1 and (trial.purpose is :practice(_)) == (trial.number <= 4)
+  }
+
+  // An obvious pair is three to one, and a staircase's trial shows that staircase's difference.
+  claim if result is some(trial) {
+    spec pair = trial.pair
+    match trial.purpose {
+      :practice(:arrowheads) | :check(:arrowheads) => pair.arrowheads == 1_800 and pair.tails == 600
+      :practice(:tails) | :check(:tails) => pair.tails == 1_800 and pair.arrowheads == 600
+      :staircase(:rising) => pair.tails == 1_000 and pair.arrowheads == 1_000 + @rising.difference
+      :staircase(:falling) => pair.tails == 1_000 and pair.arrowheads == 1_000 + @falling.difference
+    }
+  }
+
   if @answered >= min_trials and @rising.is_settled() and @falling.is_settled() { return none }
 
   slot = try @plan.get(@answered)
@@ -101,6 +134,7 @@ pub fn Visit.answer(edit self, number: Int, place: Place) -> Feedback {
   claim if succeeds and before.trial() is some(asked) {
     if asked.purpose is :staircase(:rising) {
       @rising.last_answer == asked.figure_at(place)
+        and @rising == recorded(before.rising, asked.figure_at(place))
     } else {
       @rising == before.rising
     }
@@ -109,6 +143,7 @@ pub fn Visit.answer(edit self, number: Int, place: Place) -> Feedback {
   claim if succeeds and before.trial() is some(asked) {
     if asked.purpose is :staircase(:falling) {
       @falling.last_answer == asked.figure_at(place)
+        and @falling == recorded(before.falling, asked.figure_at(place))
     } else {
       @falling == before.falling
     }
@@ -128,6 +163,13 @@ pub fn Visit.answer(edit self, number: Int, place: Place) -> Feedback {
 
   @responses.push(Response { trial, looked_longer })
   :recorded
+}
+
+// A claim can't call `record` itself, since that edits the staircase.
+fn recorded(staircase: Staircase, looked_longer: Figure) -> Staircase {
+  var next = copy staircase
+  next.record(looked_longer)
+  next
 }
 
 // ## The result
@@ -155,6 +197,9 @@ fn Response.fails_check(self) -> Bool {
 // This is none until the last trial has been answered.
 pub fn Visit.outcome(self) -> Outcome? {
   claim (result is none) == (@trial() is not none)
+
+  // Nobody gets an outcome without having had all eight checks.
+  claim result is none or @responses.count(response => response.trial.purpose is :check(_)) == 8
 
   spec is_careless = @responses.count(response => picked_shorter_in_check(response)) >= 2
 
