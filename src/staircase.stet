@@ -28,6 +28,26 @@ pub type Staircase {
   pub readonly reversals: List<Difference> = [],
 }
 
+// Whether a steady visitor with this bias could give this answer. At a tie they may pick either.
+pub spec fn is_steady(bias: Int, difference: Int, looked_longer: Figure) -> Bool {
+  if looked_longer is :arrowheads { difference >= bias } else { difference <= bias }
+}
+
+// What stays true of a staircase while a steady visitor with this bias answers it.
+pub spec fn Staircase.closes_in_on(self, bias: Int) -> Bool {
+  last = @last_answer else return @reversals.is_empty()
+  count = @reversals.size
+  side = if last is :arrowheads { 1 } else { -1 }
+
+  // It has passed the bias by one step at most.
+  if side * (bias - @difference) > step_after(count) { return false }
+  if count < 3 { return true }
+
+  // The third reversal may be 4 points out, but the fourth is on the other side and offsets it.
+  error = @reversals[2..].sum() - (count - 2) * bias
+  if count == 3 { 0 <= side * error <= 40 } else { error.abs() <= 20 * (count - 2) }
+}
+
 pub fn Staircase.new(difference: Difference) -> Staircase { Staircase { difference } }
 
 pub fn Staircase.record(edit self, looked_longer: Figure) {
@@ -49,6 +69,12 @@ pub fn Staircase.record(edit self, looked_longer: Figure) {
     @difference > old @difference or @difference == max_difference
   }
 
+  claim every bias: Bias {
+    if (old self).closes_in_on(bias) and is_steady(bias, old @difference, looked_longer) {
+      @closes_in_on(bias)
+    }
+  }
+
   if @last_answer == looked_longer.other() { @reversals.push(@difference) }
   @last_answer = looked_longer
 
@@ -63,6 +89,9 @@ pub fn Staircase.is_settled(self) -> Bool { @reversals.size >= reversals_to_sett
 pub fn Staircase.estimate(self) -> Bias? {
   claim (result is none) == (@reversals.size < 6)
   claim if result is some(bias) { bias == @reversals[2..].sum() / (@reversals.size - 2) }
+  claim every bias: Bias {
+    if @closes_in_on(bias) and result is some(found) { (found - bias).abs() <= 20 }
+  }
 
   if not @is_settled() { return none }
   fine = @reversals[coarse_reversals..]

@@ -67,6 +67,20 @@ pub type Visit {
     and @responses.count(response => response.trial.purpose is :check(_))
       == plan.checks_in(@plan[..@answered])
 
+  claim every bias: Bias {
+    if @is_steady_at(bias) { @rising.closes_in_on(bias) and @falling.closes_in_on(bias) }
+  }
+
+// Whether a steady visitor with this bias could have given every staircase's answer so far.
+spec fn Visit.is_steady_at(self, bias: Int) -> Bool {
+  every response in @responses {
+    pair = response.trial.pair
+    if response.trial.purpose is :staircase(_) {
+      staircase.is_steady(bias, pair.arrowheads - pair.tails, response.looked_longer)
+    }
+  }
+}
+
 pub fn Visit.new(seed: u64) -> Visit { Visit { plan: plan.shuffled(seed) } }
 
 // The trial that's waiting for an answer, or none once they're over.
@@ -213,6 +227,11 @@ pub fn Visit.outcome(self) -> Outcome? {
         and @falling.estimate() is some(other)
         and measurement.bias == (one + other) / 2
     }
+  }
+
+  // A steady visitor is never given a bias that's more than 2 points from their real one.
+  claim every bias: Bias {
+    if @is_steady_at(bias) and result is some(:measured(found)) { (found.bias - bias).abs() <= 20 }
   }
 
   if @trial() is not none { return none }
