@@ -8,7 +8,7 @@ import ./refusal { Refusal }
 import ./replies
 import ./report
 import ./state { database, enter_gallery, State }
-import ./visit { Visit }
+import ./visit { Feedback, Place, Visit }
 
 const max_line_size = 256
 
@@ -72,6 +72,17 @@ fn respond(edit kiosk: Kiosk, request: Request) -> Text {
     any Random.bytes(size) returned drawn { size == 8 and kiosk.visit == Visit(drawn.load_le64(0)) }
   }
 
+  // An answer to the current trial is always accepted, and reaches the visit as it was given.
+  claim if request is :answer(number, place) and old kiosk.visit is some(played) {
+    if played.trial()?.number == number {
+      succeeds
+        and kiosk.visit == answered(played, number, place).0
+        and result == replies.feedback(answered(played, number, place).1)
+    } else {
+      fails Refusal.wrong_trial
+    }
+  }
+
   // A visit that has ended doesn't come back.
   claim if old kiosk.visit is none and request is not :start { kiosk.visit is none }
 
@@ -88,9 +99,17 @@ fn respond(edit kiosk: Kiosk, request: Request) -> Text {
     request is :reveal_result and (old kiosk).visit?.outcome() == :measured(measurement)
   }
 
-  // A finished visit's REVEAL is always accepted. It ends the visit, and enters any bias.
-  claim if request is :reveal_result and (old kiosk).visit?.outcome() is some(outcome) {
-    succeeds and kiosk.visit is none and (outcome is :inconclusive(_) or enter_gallery called)
+  // A finished visit's REVEAL is always accepted. It ends the visit, enters any bias, and reports
+  // that same bias with what the gallery said.
+  claim if request is :reveal_result
+      and old kiosk.visit is some(played)
+      and played.outcome() is some(outcome) {
+    succeeds and kiosk.visit is none and match outcome {
+      :inconclusive(doubt) => result == report.inconclusive(played, doubt)
+      :measured(measurement) => any enter_gallery(_) returned entry {
+        result == report.measured(played, measurement.bias, entry)
+      }
+    }
   }
 
   // The reply to an answer is one of three fixed sentences, so it can't give a length.
@@ -137,6 +156,13 @@ fn respond(edit kiosk: Kiosk, request: Request) -> Text {
     }
     :gallery => replies.statistics(database.state().gallery())
   }
+}
+
+// A claim can't call `answer` itself, since that edits the visit.
+fn answered(played: Visit, number: Int, place: Place) -> (Visit, Feedback) {
+  var next = copy played
+  feedback = next.answer(number, place)
+  (next, feedback)
 }
 
 fn reveal_result(edit kiosk: Kiosk) -> Text {
