@@ -187,6 +187,23 @@ test "the reveal gives the bias, and the lengths that looked equal" {
   })
 }
 
+test "a visitor who is fooled the opposite way is told so on every line" {
+  with_server(() => {
+    _ = visit("kiosk", -395)
+    expect summary(visit("kiosk", -45)) == [
+      "RESULT measured bias=-5.2",
+      "CHECKS taken=8 failed=0",
+      "MATCH top=arrowheads:948 bottom=tails:1000",
+      "EARLIER visitors=1 median=-39.0 lower=1 same=0 higher=0",
+      "COUNTED yes",
+      "SAY The lines looked equal to you when the one with arrowheads was really 5.2% shorter.",
+      "SAY Of 1 earlier visitor, 1 had a lower bias than yours and 0 a higher one."
+        + " The typical bias is -39.0%.",
+      "END",
+    ]
+  })
+}
+
 test "there's no reveal before the last answer, and asking doesn't spoil the visit" {
   with_server(() => {
     expect send("kiosk", "REVEAL") == "ERR no_visit"
@@ -317,7 +334,14 @@ test "a slow visitor gets two more minutes with each answer" {
 
 test "a visitor whose answers never settle isn't counted" {
   with_server(() => {
-    expect visit("kiosk", 900).starts_with("RESULT inconclusive reason=unsettled\n")
+    expect summary(visit("kiosk", 900)) == [
+      "RESULT inconclusive reason=unsettled",
+      "CHECKS taken=8 failed=0",
+      "COUNTED no",
+      "SAY We couldn't measure your illusion, as your answers didn't settle on one length."
+        + " Try again!",
+      "END",
+    ]
     expect send("kiosk", "GALLERY") == empty_gallery
   })
 }

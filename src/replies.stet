@@ -25,6 +25,12 @@ pub proof fn purpose_is_hidden(trial: Trial, other: Purpose) {
 }
 
 pub fn both_lines(trial: Trial) -> Text {
+  // Each figure is given its own place and its own length.
+  claim result == match trial.top {
+    :arrowheads => "top=arrowheads:{trial.pair.arrowheads} bottom=tails:{trial.pair.tails}"
+    :tails => "top=tails:{trial.pair.tails} bottom=arrowheads:{trial.pair.arrowheads}"
+  }
+
   "top={line_at(trial, :top)} bottom={line_at(trial, :bottom)}"
 }
 
