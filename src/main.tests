@@ -36,6 +36,13 @@ test "a line that isn't a request closes the connection, and the lines after it 
   })
 }
 
+test "a request may be 256 bytes long, and no longer" {
+  with_server(() => {
+    expect send("kiosk", "GALLERY".pad_end(256)) == empty_gallery
+    expect send("kiosk", "GALLERY".pad_end(257)) == "BYE bad_request"
+  })
+}
+
 test "a kiosk that's silent for an hour is disconnected" {
   with_server(() => {
     expect send("kiosk", "GALLERY") == empty_gallery
@@ -384,6 +391,16 @@ test "a visitor still gets their reveal when the disk is full" {
     expect send("kiosk", "REVEAL") == "ERR no_visit"
     expect visit("kiosk", 205).contains("\nCOUNTED yes\n")
     expect send("kiosk", "GALLERY") == "GALLERY visitors=2 median=21.0"
+  })
+}
+
+test "a visitor whose save couldn't be synced isn't told that they weren't counted" {
+  with_server(() => {
+    _ = visit("kiosk", 205)
+    _ = take_trials("kiosk", 305)
+    set_disk_fault(:error)
+    expect summary(send("kiosk", "REVEAL"))[3..5]
+      == ["EARLIER visitors=1 median=21.0 lower=1 same=0 higher=0", "COUNTED unknown"]
   })
 }
 
