@@ -83,24 +83,59 @@ bytes (`bad_request`), after an hour of silence (`idle`), when it has no room (`
 stopping (`shutdown`). The kiosk should then connect again.
 
 ## What's proved
-- An accepted answer's reply is one of three fixed sentences. Which one depends on the answer only in
-  practice. That other replies keep the lengths out of what the visitor reads is only tested.
-- A practice answer changes nothing but the trial's number.
-- Only the current trial can be answered. The answer goes to that trial's staircase and no other.
-- A staircase moves against the line that looked longer, by steps that shrink after its first three
-  reversals and never grow.
-- A finished visit with two failed checks is inconclusive. One with fewer gets the bias that's
-  described above, if both staircases have reversed six times.
-- Only a reveal writes to the gallery. It does so at most once, with the bias of a visit that has no
-  trial left, and that visit can't be revealed again. So abandoned and inconclusive visits stay out.
+The proofs start from a parsed request. They assume that Stet's libraries, such as the store and the
+listener, work as documented, and they don't rule out a panic.
 
-**Checked on every save:** no count in the gallery goes down, and a change adds one visitor at most.
+**No lengths before the reveal**
+- An accepted answer's reply is one of three fixed sentences, none of which has a digit. After
+  practice it's always the same one.
+- `START`, `ABANDON`, `DONE` and refusals have fixed wording, and `GALLERY` is worked out from the
+  saved counts alone. `REVEAL` is refused until the last trial has been answered.
+- A trial is a single `TRIAL` line, which is worded alike for a check and a staircase. It does have
+  the lengths, and it's up to the kiosk not to print them.
+- A connection sends nothing else, apart from its `BYE`. The code that sends `idle`, `full`,
+  `shutdown` and a long line's `bad_request` has no proof, but isn't given the visit.
+
+**The trials and the result**
+- Each `START` makes a new visit from 64 freshly drawn random bits.
+- Just the first four trials are practice, and answering one changes nothing in the visit but the
+  trial's number. The trials end as described above, and every finished visit has had all eight
+  checks, each with one line three times as long as the other.
+- The current trial can always be answered, and no other can. A staircase's trial shows that
+  staircase's difference, and its answer moves that staircase alone.
+- A staircase moves against the line that looked longer, by steps that halve at its first three
+  reversals and never grow.
+- A finished visit with two or more failed checks is inconclusive. One with fewer gets the bias
+  that's described above, if both staircases have reversed six times.
+- A steady visitor, who always picks the line that their bias makes look longer, is never given a
+  result more than 2 points from that bias, if it's between -40% and +80%.
+
+**The gallery**
+- `ABANDON` ends a visit, and `START` replaces it. It also ends two minutes after `START` or the last
+  accepted answer, by a clock that's read after each request arrives. No request brings an ended
+  visit back, and a refused one changes nothing.
+- Only `REVEAL` writes to the gallery, and only for a finished visit that the kiosk still holds and
+  that has a bias. So abandoned and inconclusive visits stay out. Such a reveal is always accepted,
+  tries exactly one save, and ends the visit.
+- That save adds one visitor at the measured bias, and changes no other count. The visitor is marked
+  as counted just when it succeeds.
+- `lower`, `same` and `higher` count the visitors saved before this one whose bias is below, equal to
+  and above theirs, and the median is those visitors' median. If the save fails, they're from the
+  gallery as it was when the reveal began.
+- No count ever goes down, and a change adds one visitor at most. Every save checks these two as
+  well.
 
 **Only tested:**
-- The order of the trials, when they end, and that every finished visit has had all eight checks.
-- Accuracy. A steady simulated visitor is measured to within 2 points at every bias from -40% to
-  +79.9%, and nine in ten noisy ones to within 4. Fewer than one in twenty who tap at random get a
-  result. No real visitors have tried it.
-- The comparison with earlier visitors, the wording of replies, and the two-minute limit.
-- That kiosks can finish at the same time, and that a counted visitor survives a crash or a power
-  failure.
+- Parsing requests, and turning a trial, a result or the gallery into text. Of that text, it's
+  proved only that a trial's two lines are given their own lengths, and that `SAW` ends with the
+  line that was picked.
+- That a connection carries its kiosk from one request to the next, and forgets the visit when it
+  closes.
+- That the shuffle varies every position, keeps the staircases level, and shows each kind of trial
+  both ways up. Where the staircases start, and the size of their first step.
+- That a steady visitor does get a result, at every bias from -40% to +79.9%. Nine in ten noisy ones
+  are measured to within 4 points, and fewer than one in twenty who tap at random get a result. All
+  are simulated, and no real visitors have tried it.
+- That kiosks can finish at the same time, that a counted visitor survives a crash or a power
+  failure, and whether a failed save says `no` or `unknown`.
+- When the server says `BYE`, except for `BYE full`, which has no test.
