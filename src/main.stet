@@ -18,6 +18,7 @@ claim before enter_gallery(measurement) inside talk.respond {
 }
 
 claim never uses saved_state.Database.change except [enter_gallery]
+claim never uses saved_state.Database.write
 
 // Between requests, nothing can start, answer or finish a visit.
 claim never uses Kiosk.start except [talk.respond]
