@@ -418,6 +418,20 @@ test "a reveal waits for a slow disk, and other kiosks carry on meanwhile" {
   })
 }
 
+test "a reveal that waits for the disk doesn't hold up the replies before it" {
+  with_server(() => {
+    _ = take_trials("kiosk", 205, stop_after: 43)
+    last = next_drawing("kiosk") else panic("no trial")
+    set_disk_fault(:slow(30s))
+    expect send("kiosk", "ANSWER 44 {last.looks_longer(205)}\nNEXT\nREVEAL").lines()
+      == ["FEEDBACK recorded Got it.", "DONE"]
+
+    set_disk_fault(:ok)
+    wait(30s)
+    expect receive("kiosk").contains("\nCOUNTED yes\n")
+  })
+}
+
 // This runs many times, each with a different fault inside `simulate`: a crash, a power loss, a
 // full disk or a failed sync, at each write and sync in turn.
 test "whatever fails, a visitor is counted once at most, and COUNTED tells the truth" {
