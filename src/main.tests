@@ -432,6 +432,19 @@ test "a reveal that waits for the disk doesn't hold up the replies before it" {
   })
 }
 
+test "a visitor whose save is cut short by a shutdown still gets their reveal" {
+  with_server(() => {
+    _ = take_trials("kiosk", 205)
+    set_disk_fault(:slow(30s))
+    expect send("kiosk", "REVEAL") == ""
+
+    send_sigterm()
+    lines = summary(receive("kiosk"))
+    expect lines[0] == "RESULT measured bias=21.0" and lines[4] == "COUNTED unknown"
+    expect lines.last_items(2) == ["END", "BYE shutdown"]
+  })
+}
+
 // This runs many times, each with a different fault inside `simulate`: a crash, a power loss, a
 // full disk or a failed sync, at each write and sync in turn.
 test "whatever fails, a visitor is counted once at most, and COUNTED tells the truth" {

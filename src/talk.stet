@@ -34,7 +34,11 @@ pub fn handle_connection(edit connection: listener.Connection) {
       or any reason: Refusal { sent == "ERR {reason.name}\n".bytes }
   }
 
-  claim never uses network except [listener.Connection.read_line, listener.Connection.send]
+  claim never uses network except [
+    listener.Connection.read_line,
+    listener.Connection.send,
+    listener.Connection.flush,
+  ]
 
   // When the connection ends, an unfinished visit goes with it.
   var kiosk = Kiosk(read_clock())
@@ -47,6 +51,9 @@ pub fn handle_connection(edit connection: listener.Connection) {
     kiosk.advance_to(read_clock())
     reply = respond(edit kiosk, request) catch reason { replies.refused(reason) }
     connection.send("{reply}\n")
+
+    // `send` holds a reply back if another request has arrived, and that one may wait for the disk.
+    connection.flush()
   }
 }
 
