@@ -93,6 +93,7 @@ listener, work as documented, and they don't rule out a panic.
   saved counts alone. `REVEAL` is refused until the last trial has been answered.
 - A trial is a single `TRIAL` line, which is worded alike for a check and a staircase. It does have
   the lengths, and it's up to the kiosk not to print them.
+- Each reply or refusal is sent before the next request is read, so none waits behind a reveal.
 - A connection sends nothing else, apart from its `BYE`. The code that sends `idle`, `full`,
   `shutdown` and a long line's `bad_request` has no proof, but isn't given the visit.
 

@@ -34,6 +34,21 @@ pub fn handle_connection(edit connection: listener.Connection) {
       or any reason: Refusal { sent == "ERR {reason.name}\n".bytes }
   }
 
+  // Every request gets its reply, and none is still held back when the next line is read.
+  claim before listener.Connection.read_line(_, _) {
+    after respond(_, _) returned reply { listener.Connection.send(_, "{reply}\n".bytes) called }
+  }
+
+  claim before listener.Connection.read_line(_, _) {
+    after respond(_, _) failed reason {
+      listener.Connection.send(_, "ERR {reason.name}\n".bytes) called
+    }
+  }
+
+  claim before listener.Connection.read_line(_, _) {
+    after listener.Connection.send(_, _) returned _ { listener.Connection.flush returned _ }
+  }
+
   claim never uses network except [
     listener.Connection.read_line,
     listener.Connection.send,
