@@ -102,8 +102,9 @@ listener, work as documented, and they don't rule out a panic.
 - Just the first four trials are practice, and answering one changes nothing in the visit but the
   trial's number. The trials end as described above, and every finished visit has had all eight
   checks, each with one line three times as long as the other.
-- The current trial can always be answered, and no other can. A staircase's trial shows that
-  staircase's difference, and its answer moves that staircase alone.
+- `NEXT` is refused just when there's no visit. The current trial can always be answered, and no
+  other can.
+- A staircase's trial shows that staircase's difference, and its answer moves that staircase alone.
 - A staircase moves against the line that looked longer, by steps that halve at its first three
   reversals and never grow.
 - A finished visit with two or more failed checks is inconclusive. One with fewer gets the bias

@@ -94,6 +94,14 @@ fn respond(edit kiosk: Kiosk, request: Request) -> Text {
     any Random.bytes(size) returned drawn { size == 8 and kiosk.visit == Visit(drawn.load_le64(0)) }
   }
 
+  // A request that needs a visit is refused without one.
+  claim if old kiosk.visit is none and request is :next | :answer(_, _) | :reveal_result {
+    fails Refusal.no_visit
+  }
+
+  // A visit can always be carried on, and the gallery can always be read.
+  claim if request is :gallery or (request is :next and old kiosk.visit is not none) { succeeds }
+
   // An answer to the current trial is always accepted, and reaches the visit as it was given.
   claim if request is :answer(number, place) and old kiosk.visit is some(played) {
     if played.trial()?.number == number {
