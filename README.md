@@ -129,8 +129,8 @@ listener, work as documented, and they don't rule out a panic.
 
 **Only tested:**
 - Parsing requests, and turning a trial, a result or the gallery into text. Of that text, it's
-  proved only that a trial's two lines are given their own lengths, and that `SAW` ends with the
-  line that was picked.
+  proved only that `TRIAL` gives its trial's number, that `TRIAL` and `SAW` give each line its own
+  place and length, and that `SAW` ends with the line that was picked.
 - That a connection carries its kiosk from one request to the next, and forgets the visit when it
   closes.
 - That the shuffle varies every position, keeps the staircases level, and shows each kind of trial

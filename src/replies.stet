@@ -14,6 +14,9 @@ pub fn drawing(trial: Trial) -> Text {
   // It's a single TRIAL line, so it has no sentence for the visitor to read.
   claim result.starts_with("TRIAL ") and not result.has('\n')
 
+  // What's drawn is the trial that the answer will be scored against.
+  claim result.starts_with("TRIAL {trial.number} ") and result.ends_with(" {both_lines(trial)}")
+
   phase = if trial.purpose is :practice(_) { "practice" } else { "test" }
   "TRIAL {trial.number} {phase} {both_lines(trial)}"
 }

@@ -41,9 +41,10 @@ fn standing(earlier: Comparison) -> Text {
 }
 
 fn seen(response: Response) -> Text {
+  // It ends with the two lines as they were drawn, and the place of the one that was picked.
   claim every place: Place {
     if response.trial.figure_at(place) == response.looked_longer {
-      result.ends_with(" picked={place.name}")
+      result.ends_with(" {replies.both_lines(response.trial)} picked={place.name}")
     }
   }
 
