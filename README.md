@@ -79,8 +79,9 @@ A refused request changes nothing. It gets `ERR no_visit`, `ERR wrong_trial` (as
 two minutes with no answer.
 
 The server says `BYE` and closes the connection after a line that isn't a request or is over 256
-bytes (`bad_request`), after an hour of silence (`idle`), when it has no room (`full`) and when it's
-stopping (`shutdown`). The kiosk should then connect again.
+bytes (`bad_request`), after an hour of silence or 30 seconds on one unfinished line (`idle`), when it
+has no room (`full`) and when it's stopping (`shutdown`). The kiosk should then connect again. A
+connection that begins as HTTP or TLS is closed with no `BYE`.
 
 ## What's proved
 The proofs start from a parsed request. They assume that Stet's libraries, such as the store and the
@@ -140,4 +141,4 @@ listener, work as documented, and they don't rule out a panic.
   are simulated, and no real visitors have tried it.
 - That kiosks can finish at the same time, that a counted visitor survives a crash or a power
   failure, and whether a failed save says `no` or `unknown`.
-- When the server says `BYE`, except for `BYE full`, which has no test.
+- When the server says `BYE`.

@@ -53,6 +53,21 @@ test "a kiosk that's silent for an hour is disconnected" {
   })
 }
 
+test "a kiosk that takes 30 seconds over one line is disconnected" {
+  with_server(() => {
+    expect write_bytes("kiosk", "GALL", 28s).bytes().is_empty()
+    wait(2s)
+    expect receive("kiosk") == "BYE idle"
+  })
+}
+
+test "a web page's request is hung up on, and its body isn't run" {
+  with_server(() => {
+    reply = write_bytes("browser", "POST / HTTP/1.1\r\n\r\nGALLERY\n", 1s)
+    expect reply.bytes().is_empty() and reply.is_closed()
+  })
+}
+
 test "a shutdown doesn't wait for an idle kiosk" {
   with_server(() => {
     expect send("kiosk", "GALLERY") == empty_gallery

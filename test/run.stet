@@ -1,5 +1,6 @@
 // A check of the built server, with real sockets and a real disk. A hundred kiosks take visitors at
 // once, until every bias has been through, and then the server is killed and started again.
+// Last, it's run with too little room for all of the kiosks.
 import exec
 import net
 import settings
@@ -56,9 +57,21 @@ fn number_after(report: Str, label: Str) -> F64 {
   rest?.words().first()?.to_float() else panic("no {label} in {report}")
 }
 
-fn start_server(port: net.Port) -> exec.Child {
+fn start_server(port: net.Port, max_files: Int? = none) -> exec.Child {
   program = Env.get("PROGRAM") else panic("PROGRAM isn't set")
-  command = exec.any_program(program, ["--listen", "127.0.0.1:{port}"])
+  address = "127.0.0.1:{port}"
+  command = if max_files is some(limit) {
+    exec.any_program("sh", [
+      "-c",
+      `ulimit -n "$1" && exec "$0" --listen "$2"`,
+      copy Str(program),
+      "{limit}",
+      address,
+    ])
+  } else {
+    exec.any_program(program, ["--listen", address])
+  }
+
   :started(server) = exec.start(command, exec.Start { output: :pipe, error: :inherit })
     else panic("the server didn't start")
   if Exec.stream(server, :output)?.next() is none { panic("the server didn't start") }
@@ -68,6 +81,27 @@ fn start_server(port: net.Port) -> exec.Child {
 fn read_gallery(port: net.Port) -> Text {
   var kiosk = connect(port)
   kiosk.ask("GALLERY")
+}
+
+// A full server turns the next kiosk away, and a visit that's under way carries on.
+fn check_full_server(port: net.Port) {
+  server = start_server(port, max_files: 64)
+  var admitted = List<Kiosk>()
+  loop {
+    var kiosk = connect(port)
+    reply = kiosk.ask("START")
+    if reply == "BYE full" { break }
+    if not reply.starts_with("STARTED ") { panic("wrong reply to a new kiosk: {reply}") }
+    admitted.push(kiosk)
+    if admitted.size > 64 { panic("the server never filled up") }
+  }
+
+  if admitted.is_empty() { panic("the server had room for nobody") }
+  for edit kiosk in admitted {
+    if not kiosk.ask("NEXT").starts_with("TRIAL 1 ") { panic("a visit was lost") }
+  }
+
+  _ = exec.stop(server, :kill, 10s)
 }
 
 fn main() {
@@ -97,4 +131,6 @@ fn main() {
   if stopped is not :exited(0) and Process.system() is not :windows {
     panic("the server didn't stop cleanly")
   }
+
+  if Process.system() is not :windows { check_full_server(port) }
 }
