@@ -473,3 +473,22 @@ test "whatever fails, a visitor is counted once at most, and COUNTED tells the t
     expect not reply.contains(if was_counted { "COUNTED no" } else { "COUNTED yes" })
   })
 }
+
+test "whatever fails as two visitors finish at once, each one's COUNTED tells the truth" {
+  with_server(() => {
+    for i, bias in [205, 305] { _ = take_trials("kiosk-{i}", bias) }
+    reveals = simulate(() => tasks.map_index(2, i => send("kiosk-{i}", "REVEAL")))
+
+    were_counted = match send("other", "GALLERY") {
+      "GALLERY visitors=0 median=none" => [false, false]
+      "GALLERY visitors=1 median=21.0" => [true, false]
+      "GALLERY visitors=1 median=30.9" => [false, true]
+      "GALLERY visitors=2 median=21.0" => [true, true]
+      other => panic("wrong gallery: {other}")
+    }
+
+    for i, reply in reveals {
+      expect not reply.contains(if were_counted[i] { "COUNTED no" } else { "COUNTED yes" })
+    }
+  })
+}
