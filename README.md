@@ -137,7 +137,8 @@ listener, work as documented, and they don't rule out a panic.
 - That the shuffle varies every position, keeps the staircases level, and shows each kind of trial
   both ways up. Where the staircases start, and the size of their first step.
 - That a steady visitor does get a result, at every bias from -40% to +79.9%. Nine in ten noisy ones
-  are measured to within 4 points, and fewer than one in twenty who tap at random get a result. All
+  are measured to within 4 points, and fewer than one in twenty who tap at random get a result. One
+  mis-tap keeps a bias from 0% to 40% within 2 points, but two can put it 7 points out or more. All
   are simulated, and no real visitors have tried it.
 - That kiosks can finish at the same time, that a counted visitor survives a crash or a power
   failure, and whether a failed save says `no` or `unknown`.

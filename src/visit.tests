@@ -84,6 +84,40 @@ test "nine in ten unsteady visitors are measured to within four points, and none
   expect (errors.sum() / errors.size).abs() <= 3
 }
 
+test "one mis-tap leaves a usual bias within two points, wherever it comes" {
+  for bias in 0..=400 {
+    for slip in 5..=44 {
+      visit = play(u64(bias), trial => {
+        place = looks_longer(trial, bias)
+        if trial.number == slip { opposite(place) } else { place }
+      })
+
+      expect bias_of(visit) is some(found) and (found - bias).abs() <= 20
+    }
+  }
+}
+
+// The next two tests record limits of the method, which are open questions in NOTES.md.
+
+test "two early mis-taps on one staircase can put the result seven points out" {
+  (track, found) = each((Track.rising, 135), (Track.falling, 280))
+  var shown = 0
+  visit = play(1, trial => {
+    place = looks_longer(trial, 205)
+    if trial.purpose != :staircase(track) { return place }
+    shown += 1
+    if shown is 2 | 4 { opposite(place) } else { place }
+  })
+
+  expect bias_of(visit) == found
+}
+
+test "a visitor who passes the checks, but taps the top line otherwise, gets a bias" (seed: u64) {
+  visit =
+    play(seed, trial => if trial.purpose is :check(_) { looks_longer(trial, 0) } else { :top })
+  expect visit.outcome() is some(:measured(_))
+}
+
 test "practice answers don't change the result" (seed: u64, practice: [Place; 4]) {
   careful = play(seed, trial => looks_longer(trial, 205))
   other = play(seed, trial => practice.get(trial.number - 1) else looks_longer(trial, 205))
