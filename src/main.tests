@@ -103,6 +103,8 @@ fn next_drawing(kiosk: Str) -> Drawing? {
 
 fn last_number(word: Str) -> Int { word.split(':').last()?.to_int() else panic("no number") }
 
+fn Drawing.is_obvious(self) -> Bool { (@top - @bottom).abs() == 1_200 }
+
 fn Drawing.looks_longer(self, bias: Int) -> Str {
   top_gain = if @is_tails_on_top { bias } else { -bias }
   if @top + top_gain > @bottom { "top" } else { "bottom" }
@@ -165,8 +167,7 @@ fn check_numbers(kiosk: Str) -> List<Int> {
   _ = send(kiosk, "START")
   var numbers = List<Int>()
   while next_drawing(kiosk) is some(drawing) {
-    is_obvious = (drawing.top - drawing.bottom).abs() == 1_200
-    if drawing.phase == "test" and is_obvious { numbers.push(drawing.number) }
+    if drawing.phase == "test" and drawing.is_obvious() { numbers.push(drawing.number) }
     _ = send(kiosk, "ANSWER {drawing.number} {drawing.looks_longer(205)}")
   }
 
@@ -365,6 +366,59 @@ test "a visitor whose answers never settle isn't counted" {
       "END",
     ]
     expect send("kiosk", "GALLERY") == empty_gallery
+  })
+}
+
+// Taps the top line in every staircase trial, and gets the obvious pairs right, apart from the
+// first `to_fail` checks.
+fn guess_staircases(kiosk: Str, to_fail: Int) {
+  _ = send(kiosk, "START")
+  var failed = 0
+  for number in 1..=44 {
+    drawing = next_drawing(kiosk) else panic("no trial")
+    var picked = if drawing.is_obvious() { drawing.looks_longer(0) } else { "top" }
+    if drawing.phase == "test" and drawing.is_obvious() and failed < to_fail {
+      picked = if picked == "top" { "bottom" } else { "top" }
+      failed += 1
+    }
+
+    feedback = send(kiosk, "ANSWER {number} {picked}")
+    expect number <= 4 or feedback == "FEEDBACK recorded Got it."
+  }
+
+  expect send(kiosk, "NEXT") == "DONE"
+}
+
+test "a visitor whose staircases disagree gets no bias, and isn't counted" {
+  with_server(() => {
+    _ = visit("kiosk", 205)
+    failed = each(0, 1)
+    guess_staircases("kiosk", failed)
+
+    reply = send("kiosk", "REVEAL")
+    lines = reply.lines()
+    expect lines[..4] == [
+      "RESULT inconclusive reason=inconsistent",
+      "CHECKS taken=8 failed={failed}",
+      "COUNTED no",
+      "SAY We couldn't measure your illusion, as your answers pointed to two different lengths."
+        + " Try again!",
+    ]
+    expect lines[4..44].all(line => line.starts_with("SAW ")) and lines[44..] == ["END"]
+    expect send("kiosk", "REVEAL") == "ERR no_visit"
+    expect send("kiosk", "GALLERY") == "GALLERY visitors=1 median=21.0"
+
+    send_sigterm()
+    start([])
+    expect send("kiosk again", "GALLERY") == "GALLERY visitors=1 median=21.0"
+  })
+}
+
+test "a visitor who fails two checks is told so, even if their staircases disagree" {
+  with_server(() => {
+    guess_staircases("kiosk", 2)
+    expect summary(send("kiosk", "REVEAL"))[..3]
+      == ["RESULT inconclusive reason=failed_checks", "CHECKS taken=8 failed=2", "COUNTED no"]
   })
 }
 

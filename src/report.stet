@@ -80,4 +80,5 @@ expect explain_standing(Comparison { lower: 1_839, same: 17, higher: 1_092, medi
 table explain_doubt(doubt: Doubt) -> Str {
   :failed_checks => "some easy pairs were missed"
   :unsettled     => "your answers didn't settle on one length"
+  :inconsistent  => "your answers pointed to two different lengths"
 }

@@ -10,6 +10,9 @@ const obviously_short = 600
 
 const max_failed_checks = 1
 
+// The two staircases' estimates may be 12 points apart, and no more.
+const max_disagreement = 120
+
 pub type Place = top | bottom
 
 // The true lengths of two lines.
@@ -194,6 +197,7 @@ pub type Measurement { pub readonly bias: Bias }
 pub type Doubt =
   | failed_checks  // The visitor picked the obviously shorter line too often.
   | unsettled      // A staircase didn't reverse often enough to give an estimate.
+  | inconsistent   // The staircases' estimates are too far apart.
 
 pub type Outcome = measured(Measurement) | inconclusive(Doubt)
 
@@ -222,9 +226,14 @@ pub fn Visit.outcome(self) -> Outcome? {
       :inconclusive(:failed_checks) => is_careless
       :inconclusive(:unsettled) =>
         not is_careless and (@rising.reversals.size < 6 or @falling.reversals.size < 6)
+      :inconclusive(:inconsistent) => not is_careless
+        and @rising.estimate() is some(one)
+        and @falling.estimate() is some(other)
+        and (one - other).abs() > 120
       :measured(measurement) => not is_careless
         and @rising.estimate() is some(one)
         and @falling.estimate() is some(other)
+        and (one - other).abs() <= 120
         and measurement.bias == (one + other) / 2
     }
   }
@@ -239,6 +248,8 @@ pub fn Visit.outcome(self) -> Outcome? {
 
   rising = @rising.estimate() else return :inconclusive(:unsettled)
   falling = @falling.estimate() else return :inconclusive(:unsettled)
+  if (rising - falling).abs() > max_disagreement { return :inconclusive(:inconsistent) }
+
   :measured(Measurement { bias: (rising + falling) / 2 })
 }
 

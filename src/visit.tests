@@ -97,27 +97,6 @@ test "one mis-tap leaves a usual bias within two points, wherever it comes" {
   }
 }
 
-// The next two tests record limits of the method, which are open questions in NOTES.md.
-
-test "two early mis-taps on one staircase can put the result seven points out" {
-  (track, found) = each((Track.rising, 135), (Track.falling, 280))
-  var shown = 0
-  visit = play(1, trial => {
-    place = looks_longer(trial, 205)
-    if trial.purpose != :staircase(track) { return place }
-    shown += 1
-    if shown is 2 | 4 { opposite(place) } else { place }
-  })
-
-  expect bias_of(visit) == found
-}
-
-test "a visitor who passes the checks, but taps the top line otherwise, gets a bias" (seed: u64) {
-  visit =
-    play(seed, trial => if trial.purpose is :check(_) { looks_longer(trial, 0) } else { :top })
-  expect visit.outcome() is some(:measured(_))
-}
-
 test "practice answers don't change the result" (seed: u64, practice: [Place; 4]) {
   careful = play(seed, trial => looks_longer(trial, 205))
   other = play(seed, trial => practice.get(trial.number - 1) else looks_longer(trial, 205))
@@ -163,4 +142,70 @@ test "fewer than one in twenty visitors who tap at random get a result" {
 test "a bias beyond the staircases' range is inconclusive, and isn't reported as its edge" {
   bias = each(-401, 800)
   expect play(1, trial => looks_longer(trial, bias)).outcome() == :inconclusive(:unsettled)
+}
+
+// ## Staircases that disagree
+
+// How a visitor answers one staircase. `mis_taps` counts that staircase's own trials, from 1.
+data Habit { bias: Int, mis_taps: List<Int> = [] }
+
+// Plays a visit in which every obvious pair is answered correctly.
+fn play_staircases(seed: u64, rising: Habit, falling: Habit) -> Visit {
+  var shown = [0, 0]
+  play(seed, trial => {
+    :staircase(track) = trial.purpose else return looks_longer(trial, 0)
+    habit = if track is :rising { rising } else { falling }
+    shown[Int(track)] += 1
+    place = looks_longer(trial, habit.bias)
+    if habit.mis_taps.has(shown[Int(track)]) { opposite(place) } else { place }
+  })
+}
+
+test "staircases that agree give the mean of their estimates" (seed: u64) {
+  visit = play_staircases(seed, Habit { bias: 205 }, Habit { bias: 205 })
+  expect visit.rising.estimate() == 212 and visit.falling.estimate() == 208
+  expect bias_of(visit) == 210
+}
+
+test "two early mis-taps on either staircase make the visit inconsistent" (seed: u64) {
+  steady = Habit { bias: 205 }
+  clumsy = Habit { bias: 205, mis_taps: [2, 4] }
+  expect play_staircases(seed, clumsy, steady).outcome() == :inconclusive(:inconsistent)
+  expect play_staircases(seed, steady, clumsy).outcome() == :inconclusive(:inconsistent)
+}
+
+test "estimates that are exactly 12 points apart, either way, are measured" (seed: u64) {
+  (bias, mis_tap, estimate, found) = each((325, 6, 332, 272), (85, 15, 92, 152))
+  visit = play_staircases(seed, Habit { bias: 205 }, Habit { bias, mis_taps: [mis_tap] })
+  expect visit.rising.estimate() == 212 and visit.falling.estimate() == estimate
+  expect bias_of(visit) == found
+}
+
+test "estimates that are 12.1 points apart, either way, are inconsistent" (seed: u64) {
+  (bias, mis_tap, estimate) = each((325, 1, 333), (85, 9, 91))
+  visit = play_staircases(seed, Habit { bias: 205 }, Habit { bias, mis_taps: [mis_tap] })
+  expect visit.rising.estimate() == 212 and visit.falling.estimate() == estimate
+  expect visit.outcome() == :inconclusive(:inconsistent)
+}
+
+test "tapping the top line on the staircases is inconsistent, unless two checks fail" (seed: u64) {
+  to_fail = each(0..=8)
+  var failed = 0
+  visit = play(seed, trial => {
+    if trial.purpose is :staircase(_) { return :top }
+    if trial.purpose is :practice(_) or failed == to_fail { return looks_longer(trial, 0) }
+    failed += 1
+    opposite(looks_longer(trial, 0))
+  })
+
+  expect visit.answered == 44 and visit.checks_failed() == to_fail
+  expect visit.outcome() == :inconclusive(if to_fail <= 1 { :inconsistent } else { :failed_checks })
+}
+
+test "one staircase that never settles makes the visit unsettled, not inconsistent" (seed: u64) {
+  steady = Habit { bias: 205 }
+  always_tails = Habit { bias: 900 }
+  (rising, falling) = each((steady, always_tails), (always_tails, steady))
+  visit = play_staircases(seed, rising, falling)
+  expect visit.answered == 60 and visit.outcome() == :inconclusive(:unsettled)
 }
