@@ -65,18 +65,28 @@ test "a steady visitor is measured to within two points, whatever their bias" {
   }
 }
 
+// Plays a visitor whose sight varies from trial to trial, with `spread` as its standard deviation.
+fn play_unsteadily(
+  seed: u64,
+  edit rng: random.Rng,
+  bias: Int,
+  spread: F64,
+  mis_tap_rate: F64,
+) -> Visit {
+  play(seed, trial => {
+    noise = (spread * rng.normal()).to_int() else panic("the noise is finite")
+    place = looks_longer(trial, bias + noise)
+    if rng.chance(mis_tap_rate) { opposite(place) } else { place }
+  })
+}
+
 test "nine in ten unsteady visitors are measured to within four points, and none are favored" {
   var rng = random.new(7), errors = List<Int>()
   for seed in 0..1_000 {
     bias = rng.between(0, 400)
 
     // What they see varies by about 5% of the line, and one tap in fifty is a slip.
-    visit = play(u64(seed), trial => {
-      noise = (50.0 * rng.normal()).to_int() else panic("the noise is finite")
-      place = looks_longer(trial, bias + noise)
-      if rng.chance(0.02) { opposite(place) } else { place }
-    })
-
+    visit = play_unsteadily(u64(seed), edit rng, bias, spread: 50.0, mis_tap_rate: 0.02)
     if bias_of(visit) is some(found) { errors.push(found - bias) }
   }
 
@@ -208,4 +218,40 @@ test "one staircase that never settles makes the visit unsettled, not inconsiste
   (rising, falling) = each((steady, always_tails), (always_tails, steady))
   visit = play_staircases(seed, rising, falling)
   expect visit.answered == 60 and visit.outcome() == :inconclusive(:unsettled)
+}
+
+// The next three tests record what the limit costs and what it misses, as README.md gives them.
+
+// Of the visits that passed their checks and settled, how many in a thousand were inconsistent.
+fn inconsistent_per_thousand(play_one: fn(u64) -> Visit) -> Int {
+  outcomes = List.filled_by(4_000, seed => play_one(u64(seed)).outcome())
+  inconsistent = outcomes.count(outcome => outcome is some(:inconclusive(:inconsistent)))
+  measured = outcomes.count(outcome => outcome is some(:measured(_)))
+  1_000 * inconsistent / (inconsistent + measured)
+}
+
+test "the limit stops about 95 in 100 who guess on all but the obvious pairs" {
+  var rng = random.new(7)
+  stopped = inconsistent_per_thousand(seed => play(seed, trial => {
+    if trial.purpose is not :staircase(_) { return looks_longer(trial, 0) }
+    if rng.chance(0.5) { :top } else { :bottom }
+  }))
+
+  expect 935 <= stopped <= 965
+}
+
+test "the limit stops under 1 in 100 unsteady visitors, and about 1 in 5 very unsteady ones" {
+  (spread, mis_tap_rate, low, high) = each((50.0, 0.02, 1, 9), (100.0, 1.0 / 12.0, 175, 225))
+  var rng = random.new(7)
+  stopped = inconsistent_per_thousand(seed => {
+    bias = rng.between(0, 400)
+    play_unsteadily(seed, edit rng, bias, spread, mis_tap_rate)
+  })
+
+  expect low <= stopped <= high
+}
+
+test "two mis-taps that stay within the limit can still put the result over six points out" {
+  visit = play_staircases(1, Habit { bias: 155, mis_taps: [2, 4] }, Habit { bias: 155 })
+  expect bias_of(visit) == 88
 }
