@@ -69,7 +69,7 @@ pub fn Staircase.record(edit self, looked_longer: Figure) {
     @difference > old @difference or @difference == max_difference
   }
 
-  claim every bias: Bias {
+  claim every bias: Int {
     if (old self).closes_in_on(bias) and is_steady(bias, old @difference, looked_longer) {
       @closes_in_on(bias)
     }
@@ -89,7 +89,7 @@ pub fn Staircase.is_settled(self) -> Bool { @reversals.size >= reversals_to_sett
 pub fn Staircase.estimate(self) -> Bias? {
   claim (result is none) == (@reversals.size < 6)
   claim if result is some(bias) { bias == @reversals[2..].sum() / (@reversals.size - 2) }
-  claim every bias: Bias {
+  claim every bias: Int {
     if @closes_in_on(bias) and result is some(found) { (found - bias).abs() <= 20 }
   }
 

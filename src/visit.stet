@@ -1,6 +1,6 @@
 // One visitor's way through the trials. Nothing here waits or saves anything.
 import ./lengths { Bias, Difference, Figure, reference_length }
-import ./plan { min_trials, Purpose, Slot }
+import ./plan { min_trials, Purpose, Slot, Track }
 import ./refusal { Refusal }
 import ./staircase { Staircase }
 
@@ -70,8 +70,11 @@ pub type Visit {
     and @responses.count(response => response.trial.purpose is :check(_))
       == plan.checks_in(@plan[..@answered])
 
-  claim every bias: Bias {
-    if @is_steady_at(bias) { @rising.closes_in_on(bias) and @falling.closes_in_on(bias) }
+  claim every bias: Int {
+    if @is_steady_on(:rising, bias) { @rising.closes_in_on(bias) }
+  }
+  claim every bias: Int {
+    if @is_steady_on(:falling, bias) { @falling.closes_in_on(bias) }
   }
 
 // Whether a steady visitor with this bias could have given every staircase's answer so far.
@@ -79,6 +82,16 @@ spec fn Visit.is_steady_at(self, bias: Int) -> Bool {
   every response in @responses {
     pair = response.trial.pair
     if response.trial.purpose is :staircase(_) {
+      staircase.is_steady(bias, pair.arrowheads - pair.tails, response.looked_longer)
+    }
+  }
+}
+
+// The same, for just one staircase's answers.
+spec fn Visit.is_steady_on(self, track: Track, bias: Int) -> Bool {
+  every response in @responses {
+    pair = response.trial.pair
+    if response.trial.purpose == :staircase(track) {
       staircase.is_steady(bias, pair.arrowheads - pair.tails, response.looked_longer)
     }
   }
@@ -241,6 +254,20 @@ pub fn Visit.outcome(self) -> Outcome? {
   // A steady visitor is never given a bias that's more than 2 points from their real one.
   claim every bias: Bias {
     if @is_steady_at(bias) and result is some(:measured(found)) { (found.bias - bias).abs() <= 20 }
+  }
+
+  // A steady visitor is never called inconsistent, even if their bias is out of range.
+  claim every bias: Int {
+    if @is_steady_at(bias) { result is not some(:inconclusive(:inconsistent)) }
+  }
+
+  // However badly one staircase goes, it can't drag the result over 8 points from a bias that the
+  // other was answered steadily at.
+  claim every bias: Bias {
+    if result is some(:measured(found))
+        and (@is_steady_on(:rising, bias) or @is_steady_on(:falling, bias)) {
+      (found.bias - bias).abs() <= 80
+    }
   }
 
   if @trial() is not none { return none }
