@@ -24,6 +24,14 @@ with arrowheads has to be for the two to look equal, as a percentage of the line
   they haven't by trial 60, the result is inconclusive.
 - **The bias** is the mean of the two staircases' estimates. An estimate is the mean of the
   staircase's reversals, leaving out the first two.
+- **The estimates have to agree.** If they're more than 12.0 points apart, once each is rounded to a
+  tenth, the result is inconclusive, and there are no extra trials.
+
+That limit stops some honest visitors, and lets a few guessers through. Of simulated visitors who
+would otherwise get a bias, it stops:
+- about 95 in 100 who guess on all but the obvious pairs
+- fewer than 1 in 100 whose sight varies by 5% of the line, and who mis-tap once in fifty
+- nearly 1 in 5 whose sight varies by 10%, and who mis-tap once in twelve
 
 ## The protocol
 A kiosk keeps a connection open, and has one visitor at a time. Requests and replies are lines.
@@ -71,7 +79,8 @@ to its screen. Here's a visit, whose order of trials is different each time:
   trial after practice.
 - `COUNTED` says whether the visitor is now in the gallery. If the disk fails, they still get their
   reveal, and it's `no` or `unknown`.
-- An inconclusive reveal begins `RESULT inconclusive reason=failed_checks` or `reason=unsettled`. It
+- An inconclusive reveal begins `RESULT inconclusive reason=…`, with the first of these that applies:
+  `failed_checks`, `unsettled` (too few reversals) or `inconsistent` (estimates too far apart). It
   has no `MATCH` or `EARLIER`, and isn't counted.
 
 A refused request changes nothing. It gets `ERR no_visit`, `ERR wrong_trial` (as for a second tap) or
@@ -108,10 +117,14 @@ listener, work as documented, and they don't rule out a panic.
 - A staircase's trial shows that staircase's difference, and its answer moves that staircase alone.
 - A staircase moves against the line that looked longer, by steps that halve at its first three
   reversals and never grow.
-- A finished visit with two or more failed checks is inconclusive. One with fewer gets the bias
-  that's described above, if both staircases have reversed six times.
+- A finished visit with two or more failed checks is inconclusive for that reason, whatever its
+  staircases did. One with fewer is `unsettled` unless both staircases have reversed six times. If
+  they have, it gets the bias that's described above just when their estimates are within 12.0
+  points, and is otherwise `inconsistent`.
 - A steady visitor, who always picks the line that their bias makes look longer, is never given a
-  result more than 2 points from that bias, if it's between -40% and +80%.
+  result more than 2 points from that bias, if it's between -40% and +80%. If they're steady on
+  just one staircase, whatever they do on the other, they're never given one more than 8 points out.
+- A visitor who is steady on both staircases, at any one bias, is never `inconsistent`.
 
 **The gallery**
 - `ABANDON` ends a visit, and `START` replaces it. It also ends two minutes after `START` or the last
@@ -138,8 +151,9 @@ listener, work as documented, and they don't rule out a panic.
   both ways up. Where the staircases start, and the size of their first step.
 - That a steady visitor does get a result, at every bias from -40% to +79.9%. Nine in ten noisy ones
   are measured to within 4 points, and fewer than one in twenty who tap at random get a result. One
-  mis-tap keeps a bias from 0% to 40% within 2 points, but two can put it 7 points out or more. All
-  are simulated, and no real visitors have tried it.
+  mis-tap keeps a bias from 0% to 40% within 2 points, but two can still put it over 6 points out.
+  All are simulated, and no real visitors have tried it.
+- How many guessers and honest visitors the 12-point limit stops.
 - That kiosks can finish at the same time, that a counted visitor survives a crash or a power
   failure, and whether a failed save says `no` or `unknown`.
 - When the server says `BYE`.
