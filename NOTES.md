@@ -17,6 +17,12 @@ None.
    bias and counted only if my two staircases agree to within 12 points.
 6. I'm counted at most once, and compared only with those who were counted before me. Once I'm told
    that I was counted, a crash doesn't undo it.
+7. A group counts me just if I started in that very group, and was counted in the gallery while it was
+   open. It counts me once, at the bias that I was told, and no crash leaves me in one without the
+   other. A name that's closed and opened again is another group.
+8. Opening or closing a group never changes the gallery, or another group. Once I'm told `OPENED` or
+   `CLOSED`, a crash doesn't undo it.
+9. A chart shows each of its visitors in exactly one bar, the one that holds their bias.
 
 ## Other rules
 - "Lower" and "higher" compare signed biases, to a tenth of a point. So a visitor who is fooled the
@@ -25,8 +31,13 @@ None.
 - Means are rounded toward zero, to a tenth of a point.
 - The two minutes run from START or the last accepted answer, so they also limit the wait for REVEAL.
 - A visitor is counted once the server acts on REVEAL, even if the reply never reaches the kiosk.
-- A reveal waits for the disk, however slow it is. Other kiosks' trials carry on meanwhile.
+- `REVEAL`, `OPEN` and `CLOSE` wait for the disk, however slow it is. Other kiosks' trials carry on
+  meanwhile, and they see the change only once it's saved.
+- If a member's save fails, they get `PEERS` just if their group was open when the reveal began.
+- A name with bytes that aren't UTF-8 is `ERR bad_name`. One that takes its line over 256 bytes is
+  `BYE bad_request`.
+- A group stays open until someone closes it.
 - Someone who plays twice counts as two visitors.
 - There's no sign-in, so the museum keeps the port on the kiosks' own network. Anyone who can reach it
-  can add made-up visitors, which no request removes, or take every connection.
+  can add made-up visitors, which no request removes, close any group, or take every connection.
 - Visitors who were counted before there was a 12-point limit stay in the gallery.
