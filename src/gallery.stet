@@ -35,6 +35,13 @@ pub fn Gallery.visitors(self) -> Int {
   @counts.sum()
 }
 
+pub fn Gallery.count_between(self, low: Bias, high: Bias) -> Int {
+  require low <= high
+  claim result == @visitors_between(low, high)
+
+  @counts[low - min_difference..high - min_difference + 1].sum()
+}
+
 // Of two visitors in the middle, this gives the lower one's bias.
 pub fn Gallery.median(self) -> Bias? {
   claim (result is none) == (@counts.sum() == 0)

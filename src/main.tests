@@ -435,6 +435,27 @@ test "visitors who finish at once are each counted, one after another" {
   })
 }
 
+// ## Charts
+
+// A whole chart, in which each of `starts` adds one visitor to the bar that starts there.
+fn chart_of(heading: Str, starts: [Int]) -> Text {
+  bars = List.filled_by(24, at => {
+    from = -40 + 5 * at
+    "BAR from={from}.0 visitors={starts.count(start => start == from)}\n"
+  })
+
+  "{heading}\n{bars.join("")}END"
+}
+
+test "a chart lists every bar, with each visitor in the one that holds their bias" {
+  with_server(() => {
+    expect send("kiosk", "CHART") == chart_of(empty_gallery, [])
+    for bias in [-395, -45, 205, 205, 795] { _ = visit("kiosk", bias) }
+    expect send("kiosk", "CHART")
+      == chart_of("GALLERY visitors=5 median=21.0", [-40, -10, 20, 20, 75])
+  })
+}
+
 // ## Failures
 
 test "the gallery survives a power failure, and a visit that was under way doesn't" {

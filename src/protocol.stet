@@ -8,6 +8,7 @@ pub type Request =
   | reveal_result
   | abandon
   | gallery
+  | chart
 
 pub fn parse(line: [u8]) -> Request? {
   match (try line.utf8()).words().list() {
@@ -17,6 +18,7 @@ pub fn parse(line: [u8]) -> Request? {
     ["REVEAL"] => :reveal_result
     ["ABANDON"] => :abandon
     ["GALLERY"] => :gallery
+    ["CHART"] => :chart
     else => none
   }
 }

@@ -1,4 +1,5 @@
 // Words each reply, without its last newline.
+import ./chart
 import ./gallery { Gallery }
 import ./lengths { as_percent, Bias }
 import ./plan { max_trials, min_trials, practice_trials, Purpose }
@@ -52,6 +53,11 @@ pub fn refused(reason: Refusal) -> Text { "ERR {reason.name}" }
 
 pub fn statistics(gallery: Gallery) -> Text {
   "GALLERY visitors={gallery.visitors()} median={percent_or_none(gallery.median())}"
+}
+
+pub fn gallery_chart(gallery: Gallery) -> Text {
+  bars = chart.bars(gallery).map(bar => "BAR from={as_percent(bar.from)} visitors={bar.visitors}")
+  ([statistics(gallery)] + bars + ["END"]).join("\n")
 }
 
 pub fn percent_or_none(bias: Bias?) -> Text { as_percent(bias else return "none") }

@@ -81,7 +81,7 @@ fn read_clock() -> MonotonicTime {
 
 fn respond(edit kiosk: Kiosk, request: Request) -> Text {
   // A refused request changes nothing, and nor does one that only asks.
-  claim if fails or request is :next | :gallery { identical(kiosk, old kiosk) }
+  claim if fails or request is :next | :gallery | :chart { identical(kiosk, old kiosk) }
 
   // ABANDON ends the visit, and START puts one with no answers in its place.
   claim if request is :abandon { succeeds and kiosk.visit is none }
@@ -100,7 +100,9 @@ fn respond(edit kiosk: Kiosk, request: Request) -> Text {
   }
 
   // A visit can always be carried on, and the gallery can always be read.
-  claim if request is :gallery or (request is :next and old kiosk.visit is not none) { succeeds }
+  claim if request is :gallery | :chart or (request is :next and old kiosk.visit is not none) {
+    succeeds
+  }
 
   // An answer to the current trial is always accepted, and reaches the visit as it was given.
   claim if request is :answer(number, place) and old kiosk.visit is some(played) {
@@ -169,6 +171,9 @@ fn respond(edit kiosk: Kiosk, request: Request) -> Text {
       :gallery => any saved_state.Database<State>.state(_) returned saved {
         result == replies.statistics(saved.gallery())
       }
+      :chart => any saved_state.Database<State>.state(_) returned saved {
+        result == replies.gallery_chart(saved.gallery())
+      }
     }
   }
 
@@ -185,6 +190,7 @@ fn respond(edit kiosk: Kiosk, request: Request) -> Text {
       "ABANDONED"
     }
     :gallery => replies.statistics(database.state().gallery())
+    :chart => replies.gallery_chart(database.state().gallery())
   }
 }
 

@@ -1,0 +1,36 @@
+// The bars that aren't empty, in a chart of one visitor.
+fn bars_holding(bias: Bias) -> List<Bar> {
+  var gallery = Gallery.new()
+  gallery.set_count(bias, 1)
+  bars(gallery).filter(bar => bar.visitors != 0)
+}
+
+test "a bar runs from its own start to just below the next, and the last also has 80.0" {
+  (bias, from) = each(
+    (-400, -400),
+    (-351, -400),
+    (-350, -350),
+    (-1, -50),
+    (0, 0),
+    (199, 150),
+    (200, 200),
+    (749, 700),
+    (750, 750),
+    (799, 750),
+    (800, 750),
+  )
+  expect bars_holding(bias) == [Bar { from, visitors: 1 }]
+}
+
+test "a chart has 24 bars, which count the biases that round down to them" (biases: List<Bias>) {
+  var gallery = Gallery.new()
+  for bias in biases {
+    gallery.set_count(bias, biases.count(other => other == bias))
+  }
+
+  starts = biases.map(bias => min(bias.floor_div(50) * 50, 750))
+  expect bars(gallery) == List.filled_by(24, at => {
+    from = -400 + 50 * at
+    Bar { from, visitors: starts.count(start => start == from) }
+  })
+}
