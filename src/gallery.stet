@@ -1,10 +1,12 @@
 // The gallery's statistics: how many visitors were measured at each bias.
+import server/store
 import ./lengths { Bias, max_difference, min_difference }
 
 const bias_count = max_difference - min_difference + 1
 
 // There's a count for every possible bias, starting with the lowest.
 pub type Gallery { counts: List<Size> = List.filled(bias_count, 0) } where counts.size == bias_count
+pub Gallery is store.Row
 
 pub spec fn Gallery.visitors_at(self, bias: Int) -> Int {
   @counts.get(bias - min_difference) else 0

@@ -8,7 +8,7 @@ import tasks
 import server/listener
 import server/saved_state
 import ./kiosk { Kiosk }
-import ./state { database, enter_gallery }
+import ./state { close_group, database, enter_gallery, open_group }
 import ./talk
 
 // A request enters one visitor at most, and only with the result of a visit that it has finished.
@@ -17,7 +17,7 @@ claim before enter_gallery(measurement) inside talk.respond {
     and any Kiosk.finish(_) returned finished { finished.outcome == :measured(measurement) }
 }
 
-claim never uses saved_state.Database.change except [enter_gallery]
+claim never uses saved_state.Database.change except [enter_gallery, open_group, close_group]
 claim never uses saved_state.Database.write
 
 // Between requests, nothing can start, answer or finish a visit.

@@ -1,7 +1,7 @@
 // These tests run the real main on a simulated network, disk and clock.
 import tasks
 import server/scenarios {
-  checkpoint, close, power_loss, send_sigterm, set_disk_fault, start, wait, write_bytes,
+  checkpoint, close, kill, power_loss, send_sigterm, set_disk_fault, start, wait, write_bytes,
 }
 
 with scenarios
@@ -453,6 +453,89 @@ test "a chart lists every bar, with each visitor in the one that holds their bia
     for bias in [-395, -45, 205, 205, 795] { _ = visit("kiosk", bias) }
     expect send("kiosk", "CHART")
       == chart_of("GALLERY visitors=5 median=21.0", [-40, -10, 20, 20, 75])
+  })
+}
+
+// ## Groups
+
+fn empty_group(name: Str) -> Text { "GROUP {name} visitors=0 median=none" }
+
+test "a group is opened once, for every kiosk, until any of them closes it" {
+  with_server(() => {
+    expect send("east", "GROUPS") == "END"
+    expect send("east", "OPEN oak-5") == "OPENED oak-5"
+    expect send("west", "OPEN oak-5") == "ERR group_exists"
+    for word in ["CLOSE", "CHART"] { expect send("east", "{word} elm") == "ERR no_group" }
+
+    expect send("east", "OPEN elm") == "OPENED elm"
+    expect send("west", "GROUPS").lines() == [empty_group("elm"), empty_group("oak-5"), "END"]
+    expect send("west", "CHART elm") == chart_of(empty_group("elm"), [])
+
+    expect send("west", "CLOSE elm") == "CLOSED elm"
+    expect send("east", "CHART elm") == "ERR no_group"
+    expect send("east", "GROUPS").lines() == [empty_group("oak-5"), "END"]
+  })
+}
+
+test "groups are listed in byte order of names" {
+  with_server(() => {
+    longest = "z".repeat(20)
+    for name in ["b", longest, "9", "aa", "a-", "10", "a", "-"] {
+      expect send("kiosk", "OPEN {name}") == "OPENED {name}"
+    }
+
+    sorted: List<Text> = ["-", "10", "9", "a", "a-", "aa", "b", longest]
+    expect send("kiosk", "GROUPS") == (sorted.map(name => empty_group(name)) + ["END"]).join("\n")
+  })
+}
+
+test "a word that isn't a name is refused, and the kiosk stays connected" {
+  with_server(() => {
+    for request in ["OPEN", "CLOSE", "CHART"] {
+      for word in ["Oak", "oak_5", "a".repeat(21), "é", "/", ":", "`", "\{", ",", "."] {
+        expect send("kiosk", "{request} {word}") == "ERR bad_name"
+      }
+    }
+
+    expect send("kiosk", "GROUPS") == "END"
+  })
+}
+
+test "too many words or too few is a bad request, even with a bad name" {
+  with_server(() => {
+    line = each("OPEN", "CLOSE", "OPEN oak 5", "CLOSE Oak 5", "CHART oak 5", "GROUPS oak")
+    expect send("kiosk", line) == "BYE bad_request"
+  })
+}
+
+test "a hundred groups can be open, and they survive a crash" {
+  with_server(() => {
+    names = List.filled_by(98, i => "class-{i.zero_pad(2)}")
+    for name in names + ["elm", "oak-5"] { expect send("kiosk", "OPEN {name}") == "OPENED {name}" }
+    expect send("kiosk", "OPEN ash") == "ERR too_many_groups"
+    expect send("kiosk", "OPEN elm") == "ERR group_exists"
+    expect send("kiosk", "CLOSE elm") == "CLOSED elm"
+    expect send("kiosk", "OPEN ash") == "OPENED ash"
+
+    if each(true, false) { kill() } else { power_loss() }
+    start([])
+    listed = (["ash"] + names + ["oak-5"]).map(name => empty_group(name))
+    expect send("kiosk again", "GROUPS") == (listed + ["END"]).join("\n")
+    expect send("kiosk again", "OPEN elm") == "ERR too_many_groups"
+  })
+}
+
+test "requests about groups neither end a visit nor restart its two minutes" {
+  with_server(() => {
+    _ = take_trials("kiosk", 205, stop_after: 10)
+    wait(110s)
+    for request in ["OPEN elm", "GROUPS", "CHART", "CHART elm", "CLOSE elm"] {
+      expect not send("kiosk", request).starts_with("ERR ")
+    }
+
+    expect next_drawing("kiosk")?.number == 11
+    wait(10s)
+    expect send("kiosk", "NEXT") == "ERR no_visit"
   })
 }
 

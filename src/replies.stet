@@ -1,9 +1,11 @@
 // Words each reply, without its last newline.
 import ./chart
 import ./gallery { Gallery }
+import ./group { Group, Name }
 import ./lengths { as_percent, Bias }
 import ./plan { max_trials, min_trials, practice_trials, Purpose }
 import ./refusal { Refusal }
+import ./state { Saved }
 import ./visit { Feedback, Place, Trial }
 
 pub fn started() -> Text {
@@ -51,13 +53,35 @@ pub table feedback(kind: Feedback) -> Str {
 
 pub fn refused(reason: Refusal) -> Text { "ERR {reason.name}" }
 
-pub fn statistics(gallery: Gallery) -> Text {
-  "GALLERY visitors={gallery.visitors()} median={percent_or_none(gallery.median())}"
+pub fn statistics(gallery: Gallery) -> Text { "GALLERY {figures(gallery)}" }
+
+fn group_statistics(name: Name, members: Gallery) -> Text { "GROUP {name} {figures(members)}" }
+
+fn figures(gallery: Gallery) -> Text {
+  "visitors={gallery.visitors()} median={percent_or_none(gallery.median())}"
 }
 
-pub fn gallery_chart(gallery: Gallery) -> Text {
+pub fn group_list(groups: [(Name, Group)]) -> Text {
+  (groups.map(((name, group)) => group_statistics(name, group.members)) + ["END"]).join("\n")
+}
+
+pub fn gallery_chart(gallery: Gallery) -> Text { with_bars(statistics(gallery), gallery) }
+
+pub fn group_chart(name: Name, members: Gallery) -> Text {
+  with_bars(group_statistics(name, members), members)
+}
+
+fn with_bars(heading: Str, gallery: Gallery) -> Text {
   bars = chart.bars(gallery).map(bar => "BAR from={as_percent(bar.from)} visitors={bar.visitors}")
-  ([statistics(gallery)] + bars + ["END"]).join("\n")
+  "{heading}\n{bars.join("\n")}\nEND"
+}
+
+pub fn opened(name: Name, outcome: Saved) -> Text {
+  if outcome is :yes { "OPENED {name}" } else { "UNSURE {name}" }
+}
+
+pub fn closed(name: Name, outcome: Saved) -> Text {
+  if outcome is :yes { "CLOSED {name}" } else { "UNSURE {name}" }
 }
 
 pub fn percent_or_none(bias: Bias?) -> Text { as_percent(bias else return "none") }

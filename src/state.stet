@@ -1,15 +1,25 @@
-// What the server saves. That's only a count for each bias, so it doesn't grow with the years and
-// says nothing about any one visitor.
+// What the server saves. That's only a count for each bias, in the gallery and in each open group,
+// so it doesn't grow with the years and doesn't say who any visitor was.
+import error
 import server/rules
 import server/saved_state
 import server/store
 import ./gallery { Comparison, Gallery }
+import ./group { Group, Name }
 import ./lengths { Bias }
+import ./refusal { Refusal }
 import ./visit { Measurement }
+
+const max_groups = 100
 
 data Tally { visitors: Size }
 
-pub type State { tallies: store.Table<Bias, Tally> = store.Table() }
+pub type State {
+  tallies: store.Table<Bias, Tally> = store.Table(),
+  groups: store.Table<Name, Group> = store.Table(),  // Just those that are open.
+  last_serial: Int = 0,
+}
+
 pub State is store.Tables
 
 pub const database = saved_state.Database<State>.new()
@@ -92,4 +102,49 @@ pub fn enter_gallery(measurement: Measurement) -> Entry {
   }
 
   Entry { earlier, counted: :yes }
+}
+
+// ## Groups
+
+pub fn State.group(self, name: Name) -> Group { @groups.get(name) else fail Refusal.no_group }
+
+// In byte order of names.
+pub fn State.open_groups(self) -> List<(Name, Group)> { @groups.all().to_list() }
+
+fn State.open(edit self, name: Name) {
+  if @groups.has(name) { fail Refusal.group_exists }
+  if @groups.size() >= max_groups { fail Refusal.too_many_groups }
+
+  @last_serial += 1
+  @groups.insert(name, Group { serial: @last_serial, members: Gallery.new() })
+}
+
+fn State.close(edit self, name: Name) {
+  if not @groups.has(name) { fail Refusal.no_group }
+  @groups.remove(name)
+}
+
+// How a change to a group ended, if it wasn't refused.
+pub type Saved = yes | unknown
+
+pub fn open_group(name: Name) -> Saved {
+  database.change(rules.no_caller(), (state, _) => state.open(name)) catch error.Error(e) {
+    return failed_save(name, e)
+  }
+
+  :yes
+}
+
+pub fn close_group(name: Name) -> Saved {
+  database.change(rules.no_caller(), (state, _) => state.close(name)) catch error.Error(e) {
+    return failed_save(name, e)
+  }
+
+  :yes
+}
+
+fn failed_save(name: Name, e: error.Error) -> Saved {
+  Log.line("can't save a change to the group {name}: {e}")
+  if e.had_no_effect() { fail Refusal.not_saved }
+  :unknown
 }

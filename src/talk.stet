@@ -7,7 +7,7 @@ import ./protocol { Request }
 import ./refusal { Refusal }
 import ./replies
 import ./report
-import ./state { database, enter_gallery, State }
+import ./state { close_group, database, enter_gallery, open_group, State }
 import ./visit { Feedback, Place, Visit }
 
 const max_line_size = 256
@@ -80,8 +80,10 @@ fn read_clock() -> MonotonicTime {
 }
 
 fn respond(edit kiosk: Kiosk, request: Request) -> Text {
-  // A refused request changes nothing, and nor does one that only asks.
-  claim if fails or request is :next | :gallery | :chart { identical(kiosk, old kiosk) }
+  // A refused request changes nothing, and nor does one that only asks or is about a group.
+  claim if fails or request is :next | :gallery | :chart(_) | :groups | :open(_) | :close(_) {
+    identical(kiosk, old kiosk)
+  }
 
   // ABANDON ends the visit, and START puts one with no answers in its place.
   claim if request is :abandon { succeeds and kiosk.visit is none }
@@ -100,7 +102,8 @@ fn respond(edit kiosk: Kiosk, request: Request) -> Text {
   }
 
   // A visit can always be carried on, and the gallery can always be read.
-  claim if request is :gallery | :chart or (request is :next and old kiosk.visit is not none) {
+  claim if request is :gallery | :chart(none) | :groups
+      or (request is :next and old kiosk.visit is not none) {
     succeeds
   }
 
@@ -171,9 +174,20 @@ fn respond(edit kiosk: Kiosk, request: Request) -> Text {
       :gallery => any saved_state.Database<State>.state(_) returned saved {
         result == replies.statistics(saved.gallery())
       }
-      :chart => any saved_state.Database<State>.state(_) returned saved {
+      :chart(none) => any saved_state.Database<State>.state(_) returned saved {
         result == replies.gallery_chart(saved.gallery())
       }
+      :chart(some(name)) => any saved_state.Database<State>.state(_) returned saved {
+        result == replies.group_chart(name, saved.group(name).members)
+      }
+      :groups => any saved_state.Database<State>.state(_) returned saved {
+        result == replies.group_list(saved.open_groups())
+      }
+      :open(name) => any open_group(_) returned outcome { result == replies.opened(name, outcome) }
+      :close(name) => any close_group(_) returned outcome {
+        result == replies.closed(name, outcome)
+      }
+      :misnamed => false
     }
   }
 
@@ -190,7 +204,12 @@ fn respond(edit kiosk: Kiosk, request: Request) -> Text {
       "ABANDONED"
     }
     :gallery => replies.statistics(database.state().gallery())
-    :chart => replies.gallery_chart(database.state().gallery())
+    :chart(none) => replies.gallery_chart(database.state().gallery())
+    :chart(some(name)) => replies.group_chart(name, database.state().group(name).members)
+    :groups => replies.group_list(database.state().open_groups())
+    :open(name) => replies.opened(name, open_group(name))
+    :close(name) => replies.closed(name, close_group(name))
+    :misnamed => fail Refusal.bad_name
   }
 }
 
