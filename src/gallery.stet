@@ -31,6 +31,14 @@ pub fn Gallery.set_count(edit self, bias: Bias, visitors: Size) {
   @counts[bias - min_difference] = visitors
 }
 
+pub fn Gallery.add_visitor(edit self, bias: Bias) {
+  claim every other: Bias {
+    @visitors_at(other) == (old self).visitors_at(other) + Int(other == bias)
+  }
+
+  @counts[bias - min_difference] += 1
+}
+
 pub fn Gallery.visitors(self) -> Int {
   claim result == @visitors_between(min_difference, max_difference)
 

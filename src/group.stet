@@ -8,3 +8,6 @@ pub data Group {
   serial: Int,       // A name can be used again, but no two groups ever have the same serial.
   members: Gallery,  // It has the same figures as the whole gallery, for just its own visitors.
 }
+
+// Which group a visitor started in.
+pub data Membership { name: Name, serial: Int }

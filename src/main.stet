@@ -12,9 +12,11 @@ import ./state { close_group, database, enter_gallery, open_group }
 import ./talk
 
 // A request enters one visitor at most, and only with the result of a visit that it has finished.
-claim before enter_gallery(measurement) inside talk.respond {
+claim before enter_gallery(measurement, membership) inside talk.respond {
   not enter_gallery called
-    and any Kiosk.finish(_) returned finished { finished.outcome == :measured(measurement) }
+    and any Kiosk.finish(_) returned finished {
+      finished.outcome == :measured(measurement) and finished.membership == membership
+    }
 }
 
 claim never uses saved_state.Database.change except [enter_gallery, open_group, close_group]

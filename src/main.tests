@@ -111,8 +111,17 @@ fn Drawing.looks_longer(self, bias: Int) -> Str {
 }
 
 // Starts a visit and answers its trials, as someone with this bias would. Returns the feedback.
-fn take_trials(kiosk: Str, bias: Int, stop_after: Int = 60) -> List<Text> {
-  expect send(kiosk, "START") == "STARTED practice=4 min_trials=44 max_trials=60"
+fn take_trials(kiosk: Str, bias: Int, stop_after: Int = 60, group: Str? = none) -> List<Text> {
+  start_visit(kiosk, group)
+  answer_trials(kiosk, bias, stop_after)
+}
+
+fn start_visit(kiosk: Str, group: Str?) {
+  request: Text = if group is some(name) { "START {name}" } else { "START" }
+  expect send(kiosk, request) == "STARTED practice=4 min_trials=44 max_trials=60"
+}
+
+fn answer_trials(kiosk: Str, bias: Int, stop_after: Int = 60) -> List<Text> {
   var feedback = List<Text>()
   while feedback.size < stop_after and next_drawing(kiosk) is some(drawing) {
     expect drawing.phase == if drawing.number <= 4 { "practice" } else { "test" }
@@ -289,8 +298,8 @@ test "each SAW line repeats what was drawn and what was picked" {
 
 // ## The gallery
 
-fn visit(kiosk: Str, bias: Int) -> Text {
-  _ = take_trials(kiosk, bias)
+fn visit(kiosk: Str, bias: Int, group: Str? = none) -> Text {
+  _ = take_trials(kiosk, bias, group: group)
   send(kiosk, "REVEAL")
 }
 
@@ -371,8 +380,8 @@ test "a visitor whose answers never settle isn't counted" {
 
 // Taps the top line in every staircase trial, and gets the obvious pairs right, apart from the
 // first `to_fail` checks.
-fn guess_staircases(kiosk: Str, to_fail: Int) {
-  _ = send(kiosk, "START")
+fn guess_staircases(kiosk: Str, to_fail: Int, group: Str? = none) {
+  start_visit(kiosk, group)
   var failed = 0
   for number in 1..=44 {
     drawing = next_drawing(kiosk) else panic("no trial")
@@ -465,7 +474,7 @@ test "a group is opened once, for every kiosk, until any of them closes it" {
     expect send("east", "GROUPS") == "END"
     expect send("east", "OPEN oak-5") == "OPENED oak-5"
     expect send("west", "OPEN oak-5") == "ERR group_exists"
-    for word in ["CLOSE", "CHART"] { expect send("east", "{word} elm") == "ERR no_group" }
+    for word in ["START", "CLOSE", "CHART"] { expect send("east", "{word} elm") == "ERR no_group" }
 
     expect send("east", "OPEN elm") == "OPENED elm"
     expect send("west", "GROUPS").lines() == [empty_group("elm"), empty_group("oak-5"), "END"]
@@ -491,7 +500,7 @@ test "groups are listed in byte order of names" {
 
 test "a word that isn't a name is refused, and the kiosk stays connected" {
   with_server(() => {
-    for request in ["OPEN", "CLOSE", "CHART"] {
+    for request in ["OPEN", "START", "CLOSE", "CHART"] {
       for word in ["Oak", "oak_5", "a".repeat(21), "é", "/", ":", "`", "\{", ",", "."] {
         expect send("kiosk", "{request} {word}") == "ERR bad_name"
       }
@@ -503,7 +512,8 @@ test "a word that isn't a name is refused, and the kiosk stays connected" {
 
 test "too many words or too few is a bad request, even with a bad name" {
   with_server(() => {
-    line = each("OPEN", "CLOSE", "OPEN oak 5", "CLOSE Oak 5", "CHART oak 5", "GROUPS oak")
+    line =
+      each("OPEN", "CLOSE", "OPEN oak 5", "START oak 5", "CLOSE Oak 5", "CHART oak 5", "GROUPS oak")
     expect send("kiosk", line) == "BYE bad_request"
   })
 }
@@ -536,6 +546,79 @@ test "requests about groups neither end a visit nor restart its two minutes" {
     expect next_drawing("kiosk")?.number == 11
     wait(10s)
     expect send("kiosk", "NEXT") == "ERR no_visit"
+  })
+}
+
+// ## Members
+
+fn open(names: [Str]) {
+  for name in names { expect send("teacher", "OPEN {name}") == "OPENED {name}" }
+}
+
+// The lines of a reveal that are about the visitor's group.
+fn about_group(reply: Str) -> List<Text> {
+  expect reply.ends_with("\nEND")
+  summary(reply).filter(line => line.contains("group"))
+}
+
+test "a member is compared with everyone, and with their own group" {
+  with_server(() => {
+    open(["oak-5", "elm"])
+    expect about_group(visit("east", 305)).is_empty()
+    expect about_group(visit("east", 105, "oak-5")) == [
+      "PEERS group=oak-5 visitors=0 median=none lower=0 same=0 higher=0",
+      "SAY You're the first in your group to be measured.",
+    ]
+    expect about_group(visit("west", 305, "oak-5")) == [
+      "PEERS group=oak-5 visitors=1 median=10.8 lower=1 same=0 higher=0",
+      "SAY Of 1 earlier visitor in your group, 1 had a lower bias than yours and 0 a higher one.",
+    ]
+
+    lines = visit("west", 205, "oak-5").lines().map(line => "{line}")
+    expect lines[..9] == [
+      "RESULT measured bias=21.0",
+      "CHECKS taken=8 failed=0",
+      "MATCH top=arrowheads:1210 bottom=tails:1000",
+      "EARLIER visitors=3 median=30.9 lower=1 same=0 higher=2",
+      "PEERS group=oak-5 visitors=2 median=10.8 lower=1 same=0 higher=1",
+      "COUNTED yes",
+      "SAY The lines looked equal to you when the one with arrowheads was really 21.0% longer.",
+      "SAY Of 3 earlier visitors, 1 had a lower bias than yours and 2 a higher one."
+        + " The typical bias is 30.9%.",
+      "SAY Of 2 earlier visitors in your group, 1 had a lower bias than yours and 1 a higher one.",
+    ]
+    expect lines[9..49].all(line => line.starts_with("SAW ")) and lines[49..] == ["END"]
+    expect send("east", "GROUPS").lines()
+      == [empty_group("elm"), "GROUP oak-5 visitors=3 median=21.0", "END"]
+  })
+}
+
+test "a kiosk's next visitor is in just the group that they start in" {
+  with_server(() => {
+    open(["oak-5", "elm"])
+    _ = take_trials("kiosk", 305, group: "oak-5")
+    expect about_group(visit("kiosk", 105, "elm"))[0].starts_with("PEERS group=elm ")
+    expect about_group(visit("kiosk", 205)).is_empty()
+    expect send("kiosk", "GROUPS").lines()
+      == ["GROUP elm visitors=1 median=10.8", empty_group("oak-5"), "END"]
+  })
+}
+
+test "a member whose group was closed gets the plain reveal, even if the name is open again" {
+  with_server(() => {
+    open(["oak-5"])
+    _ = visit("kiosk", 205, "oak-5")
+    _ = take_trials("kiosk", 105, group: "oak-5")
+    expect send("teacher", "CLOSE oak-5") == "CLOSED oak-5"
+    is_reopened = each(true, false)
+    if is_reopened { open(["oak-5"]) }
+
+    lines = summary(send("kiosk", "REVEAL"))
+    expect lines[3..5] == ["EARLIER visitors=1 median=21.0 lower=0 same=0 higher=1", "COUNTED yes"]
+    expect lines.size == 8
+    expect send("kiosk", "GALLERY") == "GALLERY visitors=2 median=10.8"
+    expect send("kiosk", "GROUPS")
+      == if is_reopened { "{empty_group("oak-5")}\nEND" } else { "END" }
   })
 }
 

@@ -3,7 +3,7 @@ import ./group { Name }
 import ./visit { Place }
 
 pub type Request =
-  | start
+  | start(Name?)
   | next
   | answer(number: Int, place: Place)
   | reveal_result
@@ -17,7 +17,8 @@ pub type Request =
 
 pub fn parse(line: [u8]) -> Request? {
   match line.utf8_lossy().words().list() {
-    ["START"] => :start
+    ["START"] => :start(none)
+    ["START", word] => :start(some(Name.of(word) else return :misnamed))
     ["NEXT"] => :next
     ["ANSWER", number, place] => :answer(try number.parse_digits(10), try Place.from_name(place))
     ["REVEAL"] => :reveal_result

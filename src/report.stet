@@ -2,20 +2,27 @@
 import ./gallery { Comparison }
 import ./lengths { as_percent, Bias }
 import ./replies
-import ./state { Entry }
+import ./state { Entry, Standing }
 import ./visit { Doubt, pair_differing_by, Place, Response, Visit }
 
 pub fn measured(played: Visit, bias: Bias, entry: Entry) -> Text {
   pair = pair_differing_by(bias)
-  ending_with_trials(played, [
+  Standing { earlier, peers } = entry.standing
+  var summary: List<Text> = [
     "RESULT measured bias={as_percent(bias)}",
     checks(played),
     "MATCH top=arrowheads:{pair.arrowheads} bottom=tails:{pair.tails}",
-    standing(entry.earlier),
-    "COUNTED {entry.counted.name}",
-    "SAY {explain_bias(bias)}",
-    "SAY {explain_standing(entry.earlier)}",
-  ])
+    "EARLIER {standing(earlier)}",
+  ]
+  if peers is some(own) {
+    summary.push("PEERS group={own.group} {standing(own.earlier)}")
+  }
+
+  summary.push("COUNTED {entry.counted.name}")
+  summary.push("SAY {explain_bias(bias)}")
+  summary.push("SAY {explain_standing(earlier)}")
+  if peers is some(own) { summary.push("SAY {explain_peers(own.earlier)}") }
+  ending_with_trials(played, summary)
 }
 
 pub fn inconclusive(played: Visit, doubt: Doubt) -> Text {
@@ -36,7 +43,7 @@ fn checks(played: Visit) -> Text {
 }
 
 fn standing(earlier: Comparison) -> Text {
-  "EARLIER visitors={earlier.visitors()} median={replies.percent_or_none(earlier.median)}"
+  "visitors={earlier.visitors()} median={replies.percent_or_none(earlier.median)}"
     + " lower={earlier.lower} same={earlier.same} higher={earlier.higher}"
 }
 
@@ -68,14 +75,26 @@ expect explain_bias(0).ends_with("really were.")
 
 fn explain_standing(earlier: Comparison) -> Text {
   median = earlier.median else return "You're the first visitor to be measured here."
+  "{explain_rank(earlier, "")} The typical bias is {as_percent(median)}%."
+}
+
+fn explain_peers(earlier: Comparison) -> Text {
+  if earlier.visitors() == 0 { return "You're the first in your group to be measured." }
+  explain_rank(earlier, " in your group")
+}
+
+fn explain_rank(earlier: Comparison, among: Str) -> Text {
   visitors = earlier.visitors().with_noun("earlier visitor", "earlier visitors")
   (lower, higher) = (earlier.lower.with_commas(), earlier.higher.with_commas())
-  "Of {visitors}, {lower} had a lower bias than yours and {higher} a higher one."
-    + " The typical bias is {as_percent(median)}%."
+  "Of {visitors}{among}, {lower} had a lower bias than yours and {higher} a higher one."
 }
 
 expect explain_standing(Comparison { lower: 1_839, same: 17, higher: 1_092, median: 198 })
   .starts_with("Of 2,948 earlier visitors, 1,839 had a lower bias than yours and 1,092 a higher")
+
+expect explain_peers(Comparison { lower: 1_839, same: 17, higher: 1_092, median: 198 }).starts_with(
+  "Of 2,948 earlier visitors in your group, 1,839 had a lower bias than yours and 1,092"
+)
 
 table explain_doubt(doubt: Doubt) -> Str {
   :failed_checks => "some easy pairs were missed"

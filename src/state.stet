@@ -5,7 +5,7 @@ import server/rules
 import server/saved_state
 import server/store
 import ./gallery { Comparison, Gallery }
-import ./group { Group, Name }
+import ./group { Group, Membership, Name }
 import ./lengths { Bias }
 import ./refusal { Refusal }
 import ./visit { Measurement }
@@ -62,16 +62,30 @@ fn State.add_visitor(edit self, bias: Bias) {
 // Whether a visitor is now in the gallery. A save that fails may still have reached the disk.
 pub type Counted = yes | no | unknown
 
-pub data Entry { earlier: Comparison, counted: Counted }
+// Where a bias stands among everyone, and among the visitor's own group if that's still open.
+pub data Standing { earlier: Comparison, peers: Peers? }
+pub data Peers { group: Name, earlier: Comparison }
 
-// Compares a visitor with the earlier ones and adds them, in one change. If that can't be saved,
-// they still get a comparison. It isn't tried again, since that could count them twice.
-pub fn enter_gallery(measurement: Measurement) -> Entry {
+fn State.standing(self, bias: Bias, membership: Membership?) -> Standing {
+  Standing { earlier: @gallery().compare(bias), peers: @peers(bias, membership) }
+}
+
+fn State.peers(self, bias: Bias, membership: Membership?) -> Peers? {
+  member = try membership
+  Peers { group: member.name, earlier: (try @group_of(member)).members.compare(bias) }
+}
+
+pub data Entry { standing: Standing, counted: Counted }
+
+// Compares a visitor with the earlier ones and adds them, to the gallery and to their group, in one
+// change. If that can't be saved, they still get a comparison. It isn't tried again, since that
+// could count them twice.
+pub fn enter_gallery(measurement: Measurement, membership: Membership?) -> Entry {
   claim saved_state.Database.change.calls.size == 1
 
   // The visitor is told "yes" just when the change was saved, and then gets its comparison.
-  claim every saved_state.Database<State>.change<Comparison>(_, _) returned earlier {
-    result == Entry { earlier, counted: :yes }
+  claim every saved_state.Database<State>.change<Standing>(_, _) returned standing {
+    result == Entry { standing, counted: :yes }
   }
 
   claim (result.counted is :yes) == (saved_state.Database.change returned _)
@@ -79,29 +93,30 @@ pub fn enter_gallery(measurement: Measurement) -> Entry {
   // Otherwise they're compared with a state that was read before the change, so can't include them.
   claim before saved_state.Database.state(_) { saved_state.Database.change never called }
   claim result.counted is :yes or any saved_state.Database<State>.state(_) returned saved {
-    result.earlier == saved.gallery().compare(measurement.bias)
+    result.standing == saved.standing(measurement.bias, membership)
   }
 
   on_arrival = database.state()
-  earlier = database.change(rules.no_caller(), (state, _) => {
+  standing = database.change(rules.no_caller(), (state, _) => {
     // The change adds one visitor, at the bias that was measured, and touches no other count.
     claim every bias: Bias {
       state.visitors_at(bias) == (old state).visitors_at(bias) + Int(bias == measurement.bias)
     }
 
-    // They're compared with the gallery as it was, so not with themselves.
-    claim result == (old state).gallery().compare(measurement.bias)
+    // They're compared with the gallery and the group as they were, so not with themselves.
+    claim result == (old state).standing(measurement.bias, membership)
 
-    comparison = state.gallery().compare(measurement.bias)
+    compared = state.standing(measurement.bias, membership)
     state.add_visitor(measurement.bias)
-    comparison
+    if membership is some(member) { state.add_member(member, measurement.bias) }
+    compared
   }) catch e {
     Log.line("can't save a visitor's result: {e}")
     counted: Counted = if e.had_no_effect() { :no } else { :unknown }
-    return Entry { earlier: on_arrival.gallery().compare(measurement.bias), counted }
+    return Entry { standing: on_arrival.standing(measurement.bias, membership), counted }
   }
 
-  Entry { earlier, counted: :yes }
+  Entry { standing, counted: :yes }
 }
 
 // ## Groups
@@ -110,6 +125,23 @@ pub fn State.group(self, name: Name) -> Group { @groups.get(name) else fail Refu
 
 // In byte order of names.
 pub fn State.open_groups(self) -> List<(Name, Group)> { @groups.all().to_list() }
+
+// Joining saves nothing, since a visitor is only counted at their reveal.
+pub fn State.join(self, name: Name) -> Membership {
+  Membership { name, serial: @group(name).serial }
+}
+
+// This is none once the member's group has been closed, even if another has taken its name.
+fn State.group_of(self, member: Membership) -> Group? {
+  group = try @groups.get(member.name)
+  if group.serial == member.serial { group } else { none }
+}
+
+fn State.add_member(edit self, member: Membership, bias: Bias) {
+  var group = @group_of(member) else return
+  group.members.add_visitor(bias)
+  @groups.put(member.name, group)
+}
 
 fn State.open(edit self, name: Name) {
   if @groups.has(name) { fail Refusal.group_exists }

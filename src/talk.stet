@@ -87,12 +87,13 @@ fn respond(edit kiosk: Kiosk, request: Request) -> Text {
 
   // ABANDON ends the visit, and START puts one with no answers in its place.
   claim if request is :abandon { succeeds and kiosk.visit is none }
-  claim if request is :start {
-    succeeds and kiosk.visit is some(fresh) and fresh.answered == 0 and fresh.responses.is_empty()
+  claim if request is :start(none) { succeeds }
+  claim if succeeds and request is :start(_) {
+    kiosk.visit is some(fresh) and fresh.answered == 0 and fresh.responses.is_empty()
   }
 
   // Each visit is shuffled by 64 random bits that were drawn for it.
-  claim if request is :start {
+  claim if succeeds and request is :start(_) {
     any Random.bytes(size) returned drawn { size == 8 and kiosk.visit == Visit(drawn.load_le64(0)) }
   }
 
@@ -119,19 +120,21 @@ fn respond(edit kiosk: Kiosk, request: Request) -> Text {
   }
 
   // A visit that has ended doesn't come back.
-  claim if old kiosk.visit is none and request is not :start { kiosk.visit is none }
+  claim if old kiosk.visit is none and request is not :start(_) { kiosk.visit is none }
 
   // START and an accepted answer restart the two minutes, and nothing else does.
   claim kiosk.last_active
-    == if succeeds and request is :start | :answer(_, _) {
+    == if succeeds and request is :start(_) | :answer(_, _) {
       old kiosk.now
     } else {
       old kiosk.last_active
     }
 
   // Only REVEAL enters a visitor, and only with the result of the visit that the kiosk still held.
-  claim before enter_gallery(measurement) {
-    request is :reveal_result and (old kiosk).visit?.outcome() == :measured(measurement)
+  claim before enter_gallery(measurement, membership) {
+    request is :reveal_result
+      and (old kiosk).visit?.outcome() == :measured(measurement)
+      and membership == old kiosk.membership
   }
 
   // A finished visit's REVEAL is always accepted. It ends the visit, enters any bias, and reports
@@ -141,7 +144,7 @@ fn respond(edit kiosk: Kiosk, request: Request) -> Text {
       and played.outcome() is some(outcome) {
     succeeds and kiosk.visit is none and match outcome {
       :inconclusive(doubt) => result == report.inconclusive(played, doubt)
-      :measured(measurement) => any enter_gallery(_) returned entry {
+      :measured(measurement) => any enter_gallery(_, _) returned entry {
         result == report.measured(played, measurement.bias, entry)
       }
     }
@@ -162,7 +165,7 @@ fn respond(edit kiosk: Kiosk, request: Request) -> Text {
   // Only two replies have a visit's lengths: a trial to draw, and the reveal of a finished visit.
   claim if succeeds {
     match request {
-      :start => result == replies.started()
+      :start(_) => result == replies.started()
       :next => if kiosk.visit?.trial() is some(trial) {
         result == replies.drawing(trial)
       } else {
@@ -192,8 +195,9 @@ fn respond(edit kiosk: Kiosk, request: Request) -> Text {
   }
 
   match request {
-    :start => {
-      kiosk.start(Random.bytes(8).load_le64(0))
+    :start(group) => {
+      membership = if group is some(name) { some(database.state().join(name)) } else { none }
+      kiosk.start(Random.bytes(8).load_le64(0), membership)
       replies.started()
     }
     :next => if kiosk.trial() is some(trial) { replies.drawing(trial) } else { "DONE" }
@@ -223,8 +227,10 @@ fn answered(played: Visit, number: Int, place: Place) -> (Visit, Feedback) {
 fn reveal_result(edit kiosk: Kiosk) -> Text {
   finished = kiosk.finish()
   match finished.outcome {
-    :measured(measurement) =>
-      report.measured(finished.visit, measurement.bias, enter_gallery(measurement))
+    :measured(measurement) => {
+      entry = enter_gallery(measurement, finished.membership)
+      report.measured(finished.visit, measurement.bias, entry)
+    }
     :inconclusive(doubt) => report.inconclusive(finished.visit, doubt)
   }
 }
