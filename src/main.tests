@@ -3,6 +3,8 @@ import tasks
 import server/scenarios {
   checkpoint, close, kill, power_loss, send_sigterm, set_disk_fault, start, wait, write_bytes,
 }
+import ./visit { Visit }
+import ./visitors { looks_longer, opposite }
 
 with scenarios
 
@@ -619,6 +621,135 @@ test "a member whose group was closed gets the plain reveal, even if the name is
     expect send("kiosk", "GALLERY") == "GALLERY visitors=2 median=10.8"
     expect send("kiosk", "GROUPS")
       == if is_reopened { "{empty_group("oak-5")}\nEND" } else { "END" }
+  })
+}
+
+// Plays in elm, steadily at 18.5% on the staircase that starts at -20% and at 20.5% on the other.
+// A kiosk isn't told which is which, so this keeps its own copy of the visit, from the same seed.
+fn visit_unevenly(kiosk: Str, mis_taps_second_falling: Bool) -> Text {
+  start_visit(kiosk, "elm")
+  drawn = Random.bytes.calls.last()?.result else panic("no seed was drawn")
+  var twin = Visit(drawn.load_le64(0)), falling_trials = 0
+  while twin.trial() is some(trial) {
+    is_falling = trial.purpose == :staircase(:falling)
+    if is_falling { falling_trials += 1 }
+    var place = looks_longer(trial, if is_falling { 205 } else { 185 })
+    if mis_taps_second_falling and is_falling and falling_trials == 2 { place = opposite(place) }
+    _ = twin.answer(trial.number, place)
+    _ = send(kiosk, "ANSWER {trial.number} {place.name}")
+  }
+
+  send(kiosk, "REVEAL")
+}
+
+test "a day of classes, on one server" {
+  with_server(() => {
+    open(["oak-5", "elm"])
+    _ = visit("east", 305)
+    for bias in [105, 305, 205] { _ = visit("east", bias, "oak-5") }
+
+    // Inconclusive and abandoned visits aren't counted, and the rest survive a crash.
+    guess_staircases("east", 2, "oak-5")
+    expect summary(send("east", "REVEAL")) == [
+      "RESULT inconclusive reason=failed_checks",
+      "CHECKS taken=8 failed=2",
+      "COUNTED no",
+      "SAY We couldn't measure your illusion, as some easy pairs were missed. Try again!",
+      "END",
+    ]
+    _ = take_trials("east", 205, group: "oak-5")
+    expect send("east", "ABANDON") == "ABANDONED"
+    restart(["east", "teacher"])
+    expect send("east", "CHART oak-5")
+      == chart_of("GROUP oak-5 visitors=3 median=21.0", [10, 20, 30])
+    expect send("east", "CHART") == chart_of("GALLERY visitors=4 median=21.0", [10, 20, 30, 30])
+    expect send("east", "CHART elm") == chart_of(empty_group("elm"), [])
+
+    // A refused START leaves the visit as it was, in its group.
+    _ = take_trials("east", 205, stop_after: 10, group: "oak-5")
+    expect send("east", "START ash") == "ERR no_group"
+    expect send("east", "START Ash") == "ERR bad_name"
+    for request in ["GROUPS", "CHART oak-5"] { expect send("east", request).ends_with("\nEND") }
+    expect next_drawing("east")?.number == 11
+    _ = answer_trials("east", 205)
+    expect about_group(send("east", "REVEAL"))[0]
+      == "PEERS group=oak-5 visitors=3 median=21.0 lower=1 same=1 higher=1"
+
+    // The next class takes the name while one of the last is still at a kiosk.
+    _ = take_trials("east", 105, group: "oak-5")
+    expect send("teacher", "CLOSE oak-5") == "CLOSED oak-5"
+    open(["oak-5"])
+    lines = summary(send("east", "REVEAL"))
+    expect lines[3..5] == ["EARLIER visitors=5 median=21.0 lower=0 same=1 higher=4", "COUNTED yes"]
+    expect lines.count(line => line.starts_with("SAY ")) == 2
+    expect send("east", "GROUPS").lines() == [empty_group("elm"), empty_group("oak-5"), "END"]
+    expect send("east", "GALLERY") == "GALLERY visitors=6 median=21.0"
+
+    // Biases on either side of a bar's start go in different bars.
+    expect summary(visit_unevenly("east", false))[0] == "RESULT measured bias=19.9"
+    expect summary(visit_unevenly("east", true))[0] == "RESULT measured bias=20.0"
+    expect summary(visit("east", -5, "elm"))[0] == "RESULT measured bias=-1.0"
+    expect summary(visit("east", -55, "elm"))[0] == "RESULT measured bias=-5.2"
+    expect send("east", "CHART elm")
+      == chart_of("GROUP elm visitors=4 median=-1.0", [-10, -5, 15, 20])
+
+    // A closed group's visitors stay in the gallery.
+    expect send("teacher", "CLOSE elm") == "CLOSED elm"
+    restart(["east"])
+    expect send("east", "GROUPS").lines() == [empty_group("oak-5"), "END"]
+    expect send("east", "GALLERY") == "GALLERY visitors=10 median=19.9"
+  })
+}
+
+// Kills the server and starts it again, with new connections for these kiosks.
+fn restart(kiosks: [Str]) {
+  kill()
+  for kiosk in kiosks { close(kiosk) }
+  start([])
+}
+
+// ## Kiosks that act at once
+
+// Each request comes from its own kiosk, starting with kiosk-0.
+fn send_at_once(requests: [Str]) -> List<Text> {
+  tasks.map_index(requests.size, i => send("kiosk-{i}", requests[i]))
+}
+
+test "of two kiosks that want the last free place at once, just one gets it" {
+  with_server(() => {
+    names = List.filled_by(99, i => "class-{i}")
+    _ = send("teacher", names.map(name => "OPEN {name}").join("\n"))
+    (second, refusal) = each(("yew", "ERR group_exists"), ("ash", "ERR too_many_groups"))
+    replies = simulate(only: [], () => send_at_once(["OPEN yew", "OPEN {second}"]))
+    expect replies == ["OPENED yew", refusal] or replies == [refusal, "OPENED {second}"]
+    expect send("teacher", "GROUPS").lines().size == 101
+  })
+}
+
+test "members who finish at once are counted in their group one after another" {
+  with_server(() => {
+    open(["yew"])
+    for i in 0..2 { _ = take_trials("kiosk-{i}", 205, group: "yew") }
+    reveals = simulate(only: [], () => send_at_once(["REVEAL", "REVEAL"]))
+    expect reveals.map(reply => about_group(reply)[0]).sorted() == [
+      "PEERS group=yew visitors=0 median=none lower=0 same=0 higher=0",
+      "PEERS group=yew visitors=1 median=21.0 lower=0 same=1 higher=0",
+    ]
+    expect send("teacher", "GROUPS") == "GROUP yew visitors=2 median=21.0\nEND"
+  })
+}
+
+test "a reveal that races a close and an open never lands in the new group" {
+  with_server(() => {
+    open(["yew"])
+    _ = take_trials("kiosk-0", 205, group: "yew")
+    replies = simulate(only: [], () => send_at_once(["REVEAL", "CLOSE yew\nOPEN yew", "CHART"]))
+    expect replies[0].contains("\nCOUNTED yes\n") and replies[1] == "CLOSED yew\nOPENED yew"
+
+    counted = chart_of("GALLERY visitors=1 median=21.0", [20])
+    expect replies[2] == counted or replies[2] == chart_of(empty_gallery, [])
+    expect send("teacher", "CHART") == counted
+    expect send("teacher", "CHART yew") == chart_of(empty_group("yew"), [])
   })
 }
 
