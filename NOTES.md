@@ -33,6 +33,8 @@ None.
 - A visitor is counted once the server acts on REVEAL, even if the reply never reaches the kiosk.
 - `REVEAL`, `OPEN` and `CLOSE` wait for the disk, however slow it is. Other kiosks' trials carry on
   meanwhile, and they see the change only once it's saved.
+- After a failed sync, and until the disk works again, `OPEN` and `CLOSE` get `ERR not_saved` even
+  where another refusal would apply, since the server can't be sure which groups are open.
 - If a member's save fails, they get `PEERS` just if their group was open when the reveal began.
 - A name with bytes that aren't UTF-8 is `ERR bad_name`. One that takes its line over 256 bytes is
   `BYE bad_request`.

@@ -864,3 +864,101 @@ test "whatever fails as two visitors finish at once, each one's COUNTED tells th
     }
   })
 }
+
+// ## Failures, with groups
+
+test "a full disk refuses OPEN and CLOSE, and changes nothing" {
+  with_server(() => {
+    open(["elm"])
+    set_disk_fault(:full)
+    for request in ["OPEN ash", "CLOSE elm"] { expect send("kiosk", request) == "ERR not_saved" }
+    expect send("kiosk", "OPEN elm") == "ERR group_exists"
+
+    set_disk_fault(:ok)
+    expect send("kiosk", "GROUPS") == "{empty_group("elm")}\nEND"
+    expect send("kiosk", "OPEN ash") == "OPENED ash"
+  })
+}
+
+test "an OPEN or a CLOSE that couldn't be synced is UNSURE, and the visit carries on" {
+  with_server(() => {
+    open(["elm"])
+    _ = take_trials("kiosk", 205, stop_after: 10)
+    set_disk_fault(:error)
+    (request, name) = each(("OPEN", "ash"), ("CLOSE", "elm"))
+    expect send("kiosk", "{request} {name}") == "UNSURE {name}"
+    expect next_drawing("kiosk")?.number == 11
+
+    // Nobody can join a group that may not exist, and the next change isn't even tried.
+    expect send("kiosk", "START ash") == "ERR no_group"
+    expect send("kiosk", "OPEN elm") == "ERR not_saved"
+  })
+}
+
+test "OPEN and CLOSE wait for a slow disk, and other kiosks carry on meanwhile" {
+  with_server(() => {
+    open(["elm"])
+    set_disk_fault(:slow(30s))
+    (request, reply) = each(("OPEN ash", "OPENED ash"), ("CLOSE elm", "CLOSED elm"))
+    expect send("east", request) == ""
+    expect take_trials("west", 205, stop_after: 5, group: "elm").size == 5
+    expect send("west", "GROUPS") == "{empty_group("elm")}\nEND"
+
+    set_disk_fault(:ok)
+    wait(30s)
+    expect receive("east") == reply
+  })
+}
+
+test "a member whose save fails is still compared with their group, if it's open" {
+  with_server(() => {
+    open(["elm"])
+    _ = visit("kiosk", 105)
+    _ = visit("kiosk", 205, "elm")
+    _ = take_trials("kiosk", 305, group: "elm")
+    is_replaced = each(false, true)
+    if is_replaced {
+      expect send("teacher", "CLOSE elm\nOPEN elm") == "CLOSED elm\nOPENED elm"
+    }
+
+    is_full = each(true, false)
+    set_disk_fault(if is_full { :full } else { :error })
+    reply = send("kiosk", "REVEAL")
+    expect reply.contains("\nEARLIER visitors=2 median=10.8 lower=2 same=0 higher=0\n")
+    expect reply.contains(if is_full { "\nCOUNTED no\n" } else { "\nCOUNTED unknown\n" })
+    peers: List<Text> = [
+      "PEERS group=elm visitors=1 median=21.0 lower=1 same=0 higher=0",
+      "SAY Of 1 earlier visitor in your group, 1 had a lower bias than yours and 0 a higher one.",
+    ]
+    expect about_group(reply) == if is_replaced { [] } else { peers }
+  })
+}
+
+test "whatever fails, a member is in both the gallery and their group, or in neither" {
+  with_server(() => {
+    open(["elm"])
+    _ = take_trials("kiosk", 205, group: "elm")
+    reply = simulate(() => send("kiosk", "REVEAL"))
+
+    figures = send("other", "GALLERY\nGROUPS")
+    was_counted = figures == "GALLERY visitors=1 median=21.0\nGROUP elm visitors=1 median=21.0\nEND"
+    expect was_counted or figures == "{empty_gallery}\n{empty_group("elm")}\nEND"
+    expect not reply.contains(if was_counted { "COUNTED no" } else { "COUNTED yes" })
+  })
+}
+
+test "whatever fails as one group opens and another closes, both replies tell the truth" {
+  with_server(() => {
+    open(["elm", "oak"])
+    _ = visit("kiosk", 205, "elm")
+    replies = simulate(() => send_at_once(["OPEN ash", "CLOSE elm"]))
+
+    listed = send("other", "GROUPS").lines().map(line => "{line}")
+    is_ash_open = listed.has(empty_group("ash"))
+    is_elm_open = listed.has("GROUP elm visitors=1 median=21.0")
+    expect listed[Int(is_ash_open) + Int(is_elm_open)..] == [empty_group("oak"), "END"]
+    expect not replies[0].contains(if is_ash_open { "ERR" } else { "OPENED" })
+    expect not replies[1].contains(if is_elm_open { "CLOSED" } else { "ERR" })
+    expect send("other", "GALLERY") == "GALLERY visitors=1 median=21.0"
+  })
+}
