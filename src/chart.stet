@@ -8,9 +8,33 @@ const bar_count = (max_difference - min_difference) / bar_width
 pub data Bar { from: Bias, visitors: Int }
 
 pub fn bars(gallery: Gallery) -> List<Bar> {
-  List.filled_by(bar_count, at => {
+  claim result.size == 24
+  claim every at, bar in result {
+    bar.from == -400 + 50 * at
+      and bar.visitors
+        == gallery.visitors_between(bar.from, if at == 23 { 800 } else { bar.from + 49 })
+  }
+
+  // Nobody is left out of the chart, or shown twice.
+  claim result.sum(bar => bar.visitors) == gallery.visitors()
+
+  var made = List<Bar>()
+  for at in 0..bar_count {
+    invariant made.sum(bar => bar.visitors)
+      == gallery.visitors_between(-400, if at == 24 { 800 } else { -401 + 50 * at })
+
     from = min_difference + at * bar_width
     through = if at == bar_count - 1 { max_difference } else { from + bar_width - 1 }
-    Bar { from, visitors: gallery.count_between(from, through) }
-  })
+    proof ranges_add_up(gallery, min_difference, from, through)
+    made.push(Bar { from, visitors: gallery.count_between(from, through) })
+  }
+
+  made
+}
+
+proof fn ranges_add_up(gallery: Gallery, low: Bias, middle: Bias, high: Bias) {
+  require low <= middle <= high
+  claim gallery.visitors_between(low, high)
+    == gallery.visitors_between(low, middle - 1) + gallery.visitors_between(middle, high)
+  prove range_list(low, high + 1) == range_list(low, middle) + range_list(middle, high + 1)
 }

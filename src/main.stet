@@ -22,7 +22,9 @@ claim before enter_gallery(measurement, membership) inside talk.respond {
 claim never uses saved_state.Database.change except [enter_gallery, open_group, close_group]
 claim never uses saved_state.Database.write
 
-// Between requests, nothing can start, answer or finish a visit.
+// Between requests, nothing can start, answer or finish a visit, or open or close a group.
+claim never uses open_group except [talk.respond]
+claim never uses close_group except [talk.respond]
 claim never uses Kiosk.start except [talk.respond]
 claim never uses Kiosk.answer except [talk.respond]
 claim never uses Kiosk.finish except [talk.respond]

@@ -37,6 +37,17 @@ pub State is saved_state.Stored {
     added = after.tallies.total_change(before.tallies, tally => tally.visitors)
     kept_one_at_most = tx.keeps_rule("a change counts one visitor at most", added <= 1)
     proved require kept_one_at_most
+
+    // This is what keeps one class's visitor out of the next class to take its name.
+    serials_are_new = after.last_serial >= before.last_serial
+      and after.groups.all_changes(before.groups, (_, was, now) => match (was, now) {
+        (none, some(opened)) => before.last_serial < opened.serial <= after.last_serial
+        (some(earlier), some(later)) => later.serial == earlier.serial
+        (_, none) => true
+      })
+
+    kept_serials_are_new = tx.keeps_rule("a serial is never used again", serials_are_new)
+    proved require kept_serials_are_new
   }
 }
 
@@ -67,10 +78,23 @@ pub data Standing { earlier: Comparison, peers: Peers? }
 pub data Peers { group: Name, earlier: Comparison }
 
 fn State.standing(self, bias: Bias, membership: Membership?) -> Standing {
+  claim result.earlier == @gallery().compare(bias) and result.peers == @peers(bias, membership)
+
   Standing { earlier: @gallery().compare(bias), peers: @peers(bias, membership) }
 }
 
 fn State.peers(self, bias: Bias, membership: Membership?) -> Peers? {
+  // There are peers just when the very group that the visitor started in is open.
+  claim if membership is some(member)
+      and @groups.row(member.name) is some(group)
+      and group.serial == member.serial {
+    result is some(found)
+      and found.group == member.name
+      and found.earlier == group.members.compare(bias)
+  } else {
+    result is none
+  }
+
   member = try membership
   Peers { group: member.name, earlier: (try @group_of(member)).members.compare(bias) }
 }
@@ -103,6 +127,22 @@ pub fn enter_gallery(measurement: Measurement, membership: Membership?) -> Entry
       state.visitors_at(bias) == (old state).visitors_at(bias) + Int(bias == measurement.bias)
     }
 
+    // It adds them at that same bias to the very group that they started in, if that's open, and
+    // changes no other group.
+    claim every name: Name {
+      if (old state).groups.row(name) is some(was)
+          and membership is some(member)
+          and member.name == name
+          and member.serial == was.serial {
+        state.groups.row(name) is some(now) and every bias: Bias {
+          now.members.visitors_at(bias)
+            == was.members.visitors_at(bias) + Int(bias == measurement.bias)
+        }
+      } else {
+        state.groups.row(name) == (old state).groups.row(name)
+      }
+    }
+
     // They're compared with the gallery and the group as they were, so not with themselves.
     claim result == (old state).standing(measurement.bias, membership)
 
@@ -121,13 +161,27 @@ pub fn enter_gallery(measurement: Measurement, membership: Membership?) -> Entry
 
 // ## Groups
 
-pub fn State.group(self, name: Name) -> Group { @groups.get(name) else fail Refusal.no_group }
+pub spec fn State.is_open(self, name: Name) -> Bool { @groups.row(name) is not none }
+
+pub fn State.group(self, name: Name) -> Group {
+  claim if @is_open(name) {
+    succeeds and @groups.row(name) == result
+  } else {
+    fails Refusal.no_group
+  }
+
+  @groups.get(name) else fail Refusal.no_group
+}
 
 // In byte order of names.
 pub fn State.open_groups(self) -> List<(Name, Group)> { @groups.all().to_list() }
 
 // Joining saves nothing, since a visitor is only counted at their reveal.
 pub fn State.join(self, name: Name) -> Membership {
+  claim if succeeds {
+    result.name == name and @groups.row(name)?.serial == result.serial
+  }
+
   Membership { name, serial: @group(name).serial }
 }
 
@@ -144,6 +198,14 @@ fn State.add_member(edit self, member: Membership, bias: Bias) {
 }
 
 fn State.open(edit self, name: Name) {
+  claim if (old self).is_open(name) {
+    fails Refusal.group_exists
+  } else if (old self).groups.size() >= 100 {
+    fails Refusal.too_many_groups
+  } else {
+    succeeds
+  }
+
   if @groups.has(name) { fail Refusal.group_exists }
   if @groups.size() >= max_groups { fail Refusal.too_many_groups }
 
@@ -152,15 +214,38 @@ fn State.open(edit self, name: Name) {
 }
 
 fn State.close(edit self, name: Name) {
+  claim if (old self).is_open(name) { succeeds } else { fails Refusal.no_group }
+
   if not @groups.has(name) { fail Refusal.no_group }
   @groups.remove(name)
+}
+
+// Whether the gallery, and every group but this one, are as they were.
+spec fn State.differs_only_in(self, before: State, name: Name) -> Bool {
+  identical(@tallies, before.tallies) and every other: Name {
+    other == name or @groups.row(other) == before.groups.row(other)
+  }
 }
 
 // How a change to a group ended, if it wasn't refused.
 pub type Saved = yes | unknown
 
 pub fn open_group(name: Name) -> Saved {
-  database.change(rules.no_caller(), (state, _) => state.open(name)) catch error.Error(e) {
+  claim saved_state.Database.change.calls.size == 1
+  claim (succeeds and result is :yes) == (saved_state.Database.change returned _)
+
+  database.change(rules.no_caller(), (state, _) => {
+    claim state.differs_only_in(old state, name)
+
+    // The group is new, and starts with nobody in it.
+    claim if succeeds {
+      not (old state).is_open(name)
+        and state.groups.row(name) is some(group)
+        and every bias: Bias { group.members.visitors_at(bias) == 0 }
+    }
+
+    state.open(name)
+  }) catch error.Error(e) {
     return failed_save(name, e)
   }
 
@@ -168,7 +253,14 @@ pub fn open_group(name: Name) -> Saved {
 }
 
 pub fn close_group(name: Name) -> Saved {
-  database.change(rules.no_caller(), (state, _) => state.close(name)) catch error.Error(e) {
+  claim saved_state.Database.change.calls.size == 1
+  claim (succeeds and result is :yes) == (saved_state.Database.change returned _)
+
+  database.change(rules.no_caller(), (state, _) => {
+    claim state.differs_only_in(old state, name) and not state.is_open(name)
+
+    state.close(name)
+  }) catch error.Error(e) {
     return failed_save(name, e)
   }
 

@@ -1,9 +1,11 @@
 // These tests break each rule in `State.rules` on purpose, which the server never does.
 
-// Returns whether the rules allow this edit to a gallery of one visitor, whose bias is 200.
+// Returns whether the rules allow this edit to a gallery of one visitor, whose bias is 200, and
+// one group.
 fn is_allowed(make_edit: fn(edit State)) -> Bool {
   var before = State {}
   before.add_visitor(200)
+  before.open("oak") catch _ { panic("refused") }
 
   var after = copy before, tx = saved_state.fake_tx("", Moment.epoch())
   make_edit(edit after)
@@ -23,4 +25,20 @@ test "a change can add one visitor, but not two" {
 test "a visitor can't be removed" {
   expect not is_allowed(state => state.tallies.remove(200))
   expect not is_allowed(state => state.tallies.put(200, Tally { visitors: 0 }))
+}
+
+test "a group can't take a serial that has been given out, or change its own" {
+  expect is_allowed(state => state.open("elm") catch _ { panic("refused") })
+  expect not is_allowed(state => state.groups.put("elm", Group {
+    serial: 1,
+    members: Gallery.new(),
+  }))
+
+  expect not is_allowed(state => state.groups.put("elm", Group {
+    serial: 2,
+    members: Gallery.new(),
+  }))
+
+  expect not is_allowed(state => _ = state.groups.update("oak", group => { group.serial = 0 }))
+  expect not is_allowed(state => { state.last_serial = 0 })
 }

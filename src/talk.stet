@@ -92,6 +92,24 @@ fn respond(edit kiosk: Kiosk, request: Request) -> Text {
     kiosk.visit is some(fresh) and fresh.answered == 0 and fresh.responses.is_empty()
   }
 
+  // A visit is in the group that its own START named, as that was then, and otherwise in none.
+  claim if request is :start(none) { kiosk.membership is none }
+  claim if request is not :start(_) { kiosk.membership == old kiosk.membership }
+  claim if succeeds and request is :start(some(name)) {
+    any saved_state.Database<State>.state(_) returned saved { kiosk.membership == saved.join(name) }
+  }
+
+  // A group can be joined or charted just when it's open.
+  claim if request is :start(some(name)) | :chart(some(name)) {
+    any saved_state.Database<State>.state(_) returned saved {
+      if saved.is_open(name) { succeeds } else { fails Refusal.no_group }
+    }
+  }
+
+  // Only OPEN opens a group and only CLOSE closes one, and it's the one that they name.
+  claim before open_group(name) { request == :open(name) }
+  claim before close_group(name) { request == :close(name) }
+
   // Each visit is shuffled by 64 random bits that were drawn for it.
   claim if succeeds and request is :start(_) {
     any Random.bytes(size) returned drawn { size == 8 and kiosk.visit == Visit(drawn.load_le64(0)) }
