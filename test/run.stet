@@ -1,5 +1,6 @@
 // A check of the built server, with real sockets and a real disk. A hundred kiosks take visitors at
-// once, until every bias has been through, and then the server is killed and started again.
+// once, until every bias has been through, and then the server is killed and started again. Each
+// kiosk opens a group, which all but its first visitor join.
 // Last, it's run with too little room for all of the kiosks.
 import exec
 import net
@@ -27,6 +28,13 @@ fn Kiosk.ask(edit self, request: Str) -> Text {
   @receive()
 }
 
+// For a reply that has several lines.
+fn Kiosk.ask_to_end(edit self, request: Str) -> Text {
+  var reply = @ask(request)
+  while not reply.ends_with("\nEND") { reply.add("\n{@receive()}") }
+  reply
+}
+
 // How long a line such as "top=tails:1000" looks to a visitor with this bias.
 fn apparent_length(line: Str, bias: Int) -> Int {
   length = line.split(':').last()?.to_int() else panic("no length in {line}")
@@ -34,8 +42,8 @@ fn apparent_length(line: Str, bias: Int) -> Int {
 }
 
 // Plays one visit, and returns the number of earlier visitors that its reveal gives.
-fn Kiosk.visit(edit self, bias: Int) -> Int {
-  _ = @ask("START")
+fn Kiosk.visit(edit self, bias: Int, start: Str) -> Int {
+  _ = @ask(start)
   loop {
     reply = @ask("NEXT")
     ["TRIAL", number, _, top, bottom] = reply.words().list() else break
@@ -44,9 +52,7 @@ fn Kiosk.visit(edit self, bias: Int) -> Int {
     _ = @ask("ANSWER {number} {if is_top { "top" } else { "bottom" }}")
   }
 
-  var report = @ask("REVEAL")
-  while not report.ends_with("\nEND") { report.add("\n{@receive()}") }
-
+  report = @ask_to_end("REVEAL")
   measured = 10.0 * number_after(report, "RESULT measured bias=")
   if (measured - F64(bias)).abs() > 20.5 { panic("wrong result for a bias of {bias}: {report}") }
   number_after(report, "EARLIER visitors=").to_int() else panic("wrong count")
@@ -83,6 +89,34 @@ fn read_gallery(port: net.Port) -> Text {
   kiosk.ask("GALLERY")
 }
 
+// Names are as long as they can be.
+fn group_name(number: Int) -> Text { "class-{number.zero_pad(14)}" }
+
+// Checks the totals of the gallery's chart and of each group's, and returns all of those charts.
+fn read_charts(port: net.Port) -> List<Text> {
+  var kiosk = connect(port)
+  listed = kiosk.ask_to_end("GROUPS")
+  groups = listed.lines()
+  if groups.size != kiosks + 1 { panic("wrong groups: {listed}") }
+
+  var charts: List<Text> = [checked_chart(edit kiosk, "CHART", kiosks * visitors_per_kiosk)]
+  for i in 0..kiosks {
+    chart = checked_chart(edit kiosk, "CHART {group_name(i)}", visitors_per_kiosk - 1)
+    if not chart.starts_with("{groups[i]}\n") { panic("{groups[i]} has the wrong chart: {chart}") }
+    charts.push(chart)
+  }
+
+  charts
+}
+
+fn checked_chart(edit kiosk: Kiosk, request: Str, visitors: Int) -> Text {
+  chart = kiosk.ask_to_end(request)
+  counts =
+    chart.lines()[..25].map(line => number_after(line, "visitors=").to_int() else panic("{line}"))
+  if counts[0] != visitors or counts[1..].sum() != visitors { panic("wrong chart: {chart}") }
+  chart
+}
+
 // A full server turns the next kiosk away, and a visit that's under way carries on.
 fn check_full_server(port: net.Port) {
   server = start_server(port, max_files: 64)
@@ -110,7 +144,13 @@ fn main() {
 
   earlier = tasks.map_index(kiosks, i => {
     var kiosk = connect(port), counts = List<Int>()
-    for turn in 0..visitors_per_kiosk { counts.push(kiosk.visit(-400 + turn * kiosks + i)) }
+    name = group_name(i)
+    if kiosk.ask("OPEN {name}") != "OPENED {name}" { panic("{name} wasn't opened") }
+    for turn in 0..visitors_per_kiosk {
+      start: Text = if turn == 0 { "START" } else { "START {name}" }
+      counts.push(kiosk.visit(-400 + turn * kiosks + i, start))
+    }
+
     counts
   })
 
@@ -121,10 +161,12 @@ fn main() {
 
   gallery = read_gallery(port)
   if not gallery.starts_with("GALLERY visitors={total} ") { panic("wrong gallery: {gallery}") }
+  charts = read_charts(port)
 
   _ = exec.stop(server, :kill, 10s)
   restarted = start_server(port)
   if read_gallery(port) != gallery { panic("the gallery was lost") }
+  if read_charts(port) != charts { panic("a chart changed") }
 
   // On Windows, :term is a kill.
   stopped = exec.stop(restarted, :term, 10s)
