@@ -7,7 +7,8 @@ the Müller-Lyer illusion fools each visitor.
     tmp/main --listen 127.0.0.1:7000 --data data
 
 The gallery's statistics are saved in the `--data` folder. They're only a count of visitors for each
-bias. There's no sign-in or encryption, so listen only on the kiosks' own network.
+bias, in the whole gallery and in each open group. There's no sign-in or encryption, so listen only
+on the kiosks' own network.
 
 ## How it measures
 Each trial shows two lines, one above the other. One has arrowheads, `<--->`, and the other has
@@ -39,11 +40,16 @@ A kiosk keeps a connection open, and has one visitor at a time. Requests and rep
 | Request | Reply |
 |-|-|
 | `START` | `STARTED …`. This abandons any visit that was under way. |
+| `START name` | The same, for a member of that group. |
 | `NEXT` | `TRIAL number practice\|test top=figure:length bottom=figure:length`, or `DONE`. It's the same trial until that's answered. |
 | `ANSWER number top\|bottom` | `FEEDBACK right\|wrong\|recorded sentence` |
 | `REVEAL` | Several lines, and then `END`. This finishes the visit. |
 | `ABANDON` | `ABANDONED` |
 | `GALLERY` | `GALLERY visitors=count median=percent\|none` |
+| `OPEN name` | `OPENED name`. This makes an empty group. |
+| `CLOSE name` | `CLOSED name`. The group's figures are gone, and its visitors stay in the gallery. |
+| `GROUPS` | `GROUP name visitors=count median=percent\|none` for each open group, in byte order of names, and then `END` |
+| `CHART`, `CHART name` | The `GALLERY` line or that group's `GROUP` line, 24 `BAR` lines, and then `END` |
 
 The visitor reads only the sentences of `FEEDBACK` and `SAY` lines. A trial's lengths are for drawing,
 and mustn't be printed before the reveal. They run from 600 to 1800, in units that the kiosk scales
@@ -92,6 +98,60 @@ bytes (`bad_request`), after an hour of silence or 30 seconds on one unfinished 
 has no room (`full`) and when it's stopping (`shutdown`). The kiosk should then connect again. A
 connection that begins as HTTP or TLS is closed with no `BYE`.
 
+## Groups and charts
+A group lets a class spread over several kiosks, and then see its own results beside everyone's. Every
+kiosk can use every group, and **any kiosk can close any group,** which loses its figures for good.
+Here's a class's visit, in which the third pupil's reveal is shown:
+
+    > OPEN oak-5
+    OPENED oak-5
+    …
+    > START oak-5
+    STARTED practice=4 min_trials=44 max_trials=60
+    …
+    > REVEAL
+    RESULT measured bias=21.0
+    CHECKS taken=8 failed=0
+    MATCH top=arrowheads:1210 bottom=tails:1000
+    EARLIER visitors=3 median=30.9 lower=1 same=0 higher=2
+    PEERS group=oak-5 visitors=2 median=10.8 lower=1 same=0 higher=1
+    COUNTED yes
+    SAY The lines looked equal to you when the one with arrowheads was really 21.0% longer.
+    SAY Of 3 earlier visitors, 1 had a lower bias than yours and 2 a higher one. The typical bias is 30.9%.
+    SAY Of 2 earlier visitors in your group, 1 had a lower bias than yours and 1 a higher one.
+    …
+    END
+    > CHART oak-5
+    GROUP oak-5 visitors=3 median=21.0
+    BAR from=-40.0 visitors=0
+    …
+    BAR from=10.0 visitors=1
+    BAR from=15.0 visitors=0
+    BAR from=20.0 visitors=1
+    BAR from=25.0 visitors=0
+    BAR from=30.0 visitors=1
+    …
+    BAR from=75.0 visitors=0
+    END
+    > CLOSE oak-5
+    CLOSED oak-5
+
+- A name is 1 to 20 characters from `a`–`z`, `0`–`9` and `-`, and any other word gets `ERR bad_name`.
+  `START`, `CLOSE` and `CHART` get `ERR no_group` for a name that isn't open. `OPEN` gets
+  `ERR group_exists`, or else `ERR too_many_groups` if 100 are open.
+- A member is counted in their group and in the gallery together, and `COUNTED` speaks for both.
+  `PEERS` is `EARLIER` for just the group, and an inconclusive reveal doesn't have it.
+- If the group is closed during a visit, the visitor is counted in the gallery alone and gets the
+  plain reveal, even if the name has been opened again.
+- A bar counts the biases from its own start to just below the next one's, and the last also has 80.0.
+- Groups survive a restart, and `OPENED` and `CLOSED` survive a crash. If the disk fails, the reply is
+  `ERR not_saved` when nothing changed, or `UNSURE name` when the server can't tell.
+- `OPEN`, `CLOSE`, `GROUPS` and `CHART` work with or without a visit, and neither end one nor restart
+  its two minutes.
+
+A gallery that was saved before there were groups opens as it was. Once a group has been opened, a
+build from before groups refuses the data.
+
 ## What's proved
 The proofs start from a parsed request. They assume that Stet's libraries, such as the store and the
 listener, work as documented, and they don't rule out a panic.
@@ -99,8 +159,9 @@ listener, work as documented, and they don't rule out a panic.
 **No lengths before the reveal**
 - An accepted answer's reply is one of three fixed sentences, none of which has a digit. After
   practice it's always the same one.
-- `START`, `ABANDON`, `DONE` and refusals have fixed wording, and `GALLERY` is worked out from the
-  saved counts alone. `REVEAL` is refused until the last trial has been answered.
+- `START`, `ABANDON`, `DONE` and refusals have fixed wording, and `GALLERY`, `GROUPS` and `CHART`
+  are worked out from what's saved alone. The reply to `OPEN` or `CLOSE` depends only on the name and
+  on how the change ended. `REVEAL` is refused until the last trial has been answered.
 - A trial is a single `TRIAL` line, which is worded alike for a check and a staircase. It does have
   the lengths, and it's up to the kiosk not to print them.
 - Each reply or refusal is sent before the next request is read, so none waits behind a reveal.
@@ -108,7 +169,7 @@ listener, work as documented, and they don't rule out a panic.
   `shutdown` and a long line's `bad_request` has no proof, but isn't given the visit.
 
 **The trials and the result**
-- Each `START` makes a new visit from 64 freshly drawn random bits.
+- Each accepted `START` makes a new visit from 64 freshly drawn random bits.
 - Just the first four trials are practice, and answering one changes nothing in the visit but the
   trial's number. The trials end as described above, and every finished visit has had all eight
   checks, each with one line three times as long as the other.
@@ -127,24 +188,40 @@ listener, work as documented, and they don't rule out a panic.
 - A visitor who is steady on both staircases, at any one bias, is never `inconsistent`.
 
 **The gallery**
-- `ABANDON` ends a visit, and `START` replaces it. It also ends two minutes after `START` or the last
-  accepted answer, by a clock that's read after each request arrives. No request brings an ended
-  visit back, and a refused one changes nothing.
+- `ABANDON` ends a visit, and an accepted `START` replaces it. It also ends two minutes after that
+  or the last accepted answer, by a clock that's read after each request arrives. No request brings
+  an ended visit back, and a refused one leaves the visit as it was.
 - Only `REVEAL` writes to the gallery, and only for a finished visit that the kiosk still holds and
   that has a bias. So abandoned and inconclusive visits stay out. Such a reveal is always accepted,
   tries exactly one save, and ends the visit.
-- That save adds one visitor at the measured bias, and changes no other count. The visitor is marked
-  as counted just when it succeeds.
+- That save adds one visitor at the measured bias, and changes no other count in the gallery. The
+  visitor is marked as counted just when it succeeds.
 - `lower`, `same` and `higher` count the visitors saved before this one whose bias is below, equal to
   and above theirs, and the median is those visitors' median. If the save fails, they're from the
   gallery as it was when the reveal began.
-- No count ever goes down, and a change adds one visitor at most. Every save checks these two as
-  well.
+- None of the gallery's counts ever goes down, and a change adds one visitor to it at most. Every
+  save checks these two as well.
+
+**Groups and charts**
+- `START name` and `CHART name` are accepted just when that group is open. A visit belongs to the
+  group that had the name at its `START`, and after a plain `START` to none.
+- The save that adds a visitor to the gallery also adds them to that very group, once and at the
+  same bias, if it's still open. It changes no other group, and a new group starts empty.
+- A name that's opened again is another group. Every save checks this as well.
+- A visitor is compared with their group just when it's still open, in the same way and at the same
+  moment as with the gallery.
+- Opening or closing a group never changes the gallery, another group or the kiosk's visit. Only
+  `OPEN` and `CLOSE` do either, and just to the group that they name.
+- Unless the store fails, `OPEN` is refused just when the name is taken or 100 groups are open, and
+  `CLOSE` just when the name isn't open. Each is marked as saved just when its one save succeeds.
+- A chart's first line and its bars come from one reading of what's saved. Each of the 24 bars counts
+  just the visitors whose bias is in its range, and the bars add up to all of the chart's visitors.
 
 **Only tested:**
-- Parsing requests, and turning a trial, a result or the gallery into text. Of that text, it's
-  proved only that `TRIAL` gives its trial's number, that `TRIAL` and `SAW` give each line its own
-  place and length, and that `SAW` ends with the line that was picked.
+- Parsing requests and names, and turning a trial, a result, the gallery, a group or a chart into
+  text. That includes the `PEERS` line, `OPENED`, `CLOSED` and which groups `GROUPS` lists. Of that
+  text, it's proved only that `TRIAL` gives its trial's number, that `TRIAL` and `SAW` give each
+  line its own place and length, and that `SAW` ends with the line that was picked.
 - That a connection carries its kiosk from one request to the next, and forgets the visit when it
   closes.
 - That the shuffle varies every position, keeps the staircases level, and shows each kind of trial
@@ -156,4 +233,6 @@ listener, work as documented, and they don't rule out a panic.
 - How many guessers and honest visitors the 12-point limit stops.
 - That kiosks can finish at the same time, that a counted visitor survives a crash or a power
   failure, and whether a failed save says `no` or `unknown`.
+- That groups survive those too, that no crash parts a member's two counts, and whether a failed
+  `OPEN` or `CLOSE` says `ERR not_saved` or `UNSURE`. That trials don't wait for a save.
 - When the server says `BYE`.
