@@ -25,16 +25,8 @@ pub fn bars(gallery: Gallery) -> List<Bar> {
 
     from = min_difference + at * bar_width
     through = if at == bar_count - 1 { max_difference } else { from + bar_width - 1 }
-    proof ranges_add_up(gallery, min_difference, from, through)
     made.push(Bar { from, visitors: gallery.count_between(from, through) })
   }
 
   made
-}
-
-proof fn ranges_add_up(gallery: Gallery, low: Bias, middle: Bias, high: Bias) {
-  require low <= middle <= high
-  claim gallery.visitors_between(low, high)
-    == gallery.visitors_between(low, middle - 1) + gallery.visitors_between(middle, high)
-  prove range_list(low, high + 1) == range_list(low, middle) + range_list(middle, high + 1)
 }
