@@ -236,6 +236,7 @@ pub fn open_group(name: Name) -> Saved {
 
   database.change(rules.no_caller(), (state, _) => {
     claim state.differs_only_in(old state, name)
+    claim succeeds == (not (old state).is_open(name) and (old state).groups.size() < 100)
 
     // The group is new, and starts with nobody in it.
     claim if succeeds {
@@ -258,6 +259,7 @@ pub fn close_group(name: Name) -> Saved {
 
   database.change(rules.no_caller(), (state, _) => {
     claim state.differs_only_in(old state, name) and not state.is_open(name)
+    claim succeeds == (old state).is_open(name)
 
     state.close(name)
   }) catch error.Error(e) {

@@ -110,6 +110,15 @@ fn respond(edit kiosk: Kiosk, request: Request) -> Text {
   claim before open_group(name) { request == :open(name) }
   claim before close_group(name) { request == :close(name) }
 
+  // Each is always tried, and is refused only if its change is.
+  claim if request is :open(name) {
+    open_group(name) called and succeeds == (open_group returned _)
+  }
+
+  claim if request is :close(name) {
+    close_group(name) called and succeeds == (close_group returned _)
+  }
+
   // Each visit is shuffled by 64 random bits that were drawn for it.
   claim if succeeds and request is :start(_) {
     any Random.bytes(size) returned drawn { size == 8 and kiosk.visit == Visit(drawn.load_le64(0)) }
