@@ -1,7 +1,12 @@
 # Notes
 
 ## Open questions
-None.
+- Should a missed check bring the reminder too? The reminder was asked for on every easy pair, one
+  with a line three times as long as the other, and the eight checks are such pairs. But it says
+  "wrong", and by rule 1 nobody is told that after practice. So rule 1 is kept: only practice gives
+  the reminder, and a missed check still gets `FEEDBACK recorded Got it.` The cost is that someone
+  who misses fewer than two practice pairs is never reminded. Reminding them would take an exception
+  to rule 1, and would mostly come too late, as two missed checks make the result inconclusive.
 
 ## Rules that always hold
 1. Nothing that I'm told before the reveal gives a line's true length. `TRIAL` carries the lengths
@@ -23,6 +28,9 @@ None.
 8. Opening or closing a group never changes the gallery, or another group. Once I'm told `OPENED` or
    `CLOSED`, a crash doesn't undo it.
 9. A chart shows each of its visitors in exactly one bar, the one that holds their bias.
+10. Being reminded to tap the longer line never changes my trials or my result.
+11. I'm reminded just at my second miss in this visit's practice, and at each later one there. Nobody
+    else's misses bring me the reminder, whether they were at my kiosk before me or are at another.
 
 ## Other rules
 - "Lower" and "higher" compare signed biases, to a tenth of a point. So a visitor who is fooled the
