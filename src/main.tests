@@ -196,6 +196,56 @@ test "the checks move for the next visitor, at another kiosk, and after a restar
   })
 }
 
+// ## The reminder
+
+const yes = "FEEDBACK right Yes, that line is longer."
+const not_quite = "FEEDBACK wrong Not quite. Compare just the lines, and ignore their ends."
+const reminder = "FEEDBACK wrong That was the shorter line. Take your time, and tap the longer one."
+
+fn Drawing.shorter(self) -> Str {
+  if @top < @bottom { "top" } else { "bottom" }
+}
+
+fn tap_shorter(kiosk: Str) -> Text {
+  drawing = next_drawing(kiosk) else panic("no trial")
+  send(kiosk, "ANSWER {drawing.number} {drawing.shorter()}")
+}
+
+fn tap_longer(kiosk: Str) -> Text { answer_trials(kiosk, 0, stop_after: 1)[0] }
+
+test "the second miss and each later one get the reminder" {
+  with_server(() => {
+    start_visit("kiosk", none)
+    expect tap_shorter("kiosk") == not_quite
+    expect tap_shorter("kiosk") == reminder
+    expect tap_longer("kiosk") == yes
+    expect tap_shorter("kiosk") == reminder
+  })
+}
+
+test "the misses needn't be in a row" {
+  with_server(() => {
+    start_visit("kiosk", none)
+    expect tap_shorter("kiosk") == not_quite
+    expect tap_longer("kiosk") == yes
+    expect tap_longer("kiosk") == yes
+    expect tap_shorter("kiosk") == reminder
+  })
+}
+
+test "a missed check gets no reminder, since nothing after practice gets a verdict" {
+  with_server(() => {
+    _ = take_trials("kiosk", 205, stop_after: each(0, 3, 4))
+    while next_drawing("kiosk") is some(drawing) {
+      feedback = tap_shorter("kiosk")
+      expect (feedback == "FEEDBACK recorded Got it.") == (drawing.number > 4)
+    }
+
+    expect summary(send("kiosk", "REVEAL"))[..2]
+      == ["RESULT inconclusive reason=failed_checks", "CHECKS taken=8 failed=8"]
+  })
+}
+
 // ## The reveal
 
 // The lines of a reveal, apart from its list of trials.

@@ -46,9 +46,10 @@ fn line_at(trial: Trial, place: Place) -> Text {
 }
 
 pub table feedback(kind: Feedback) -> Str {
-  :right    => "FEEDBACK right Yes, that line is longer."
-  :wrong    => "FEEDBACK wrong Not quite. Compare just the lines, and ignore their ends."
-  :recorded => "FEEDBACK recorded Got it."
+  :right       => "FEEDBACK right Yes, that line is longer."
+  :wrong       => "FEEDBACK wrong Not quite. Compare just the lines, and ignore their ends."
+  :wrong_again => "FEEDBACK wrong That was the shorter line. Take your time, and tap the longer one."
+  :recorded    => "FEEDBACK recorded Got it."
 }
 
 pub fn refused(reason: Refusal) -> Text { "ERR {reason.name}" }

@@ -177,10 +177,11 @@ fn respond(edit kiosk: Kiosk, request: Request) -> Text {
     }
   }
 
-  // The reply to an answer is one of three fixed sentences, so it can't give a length.
+  // The reply to an answer is one of four fixed sentences, so it can't give a length.
   claim if succeeds and request is :answer(_, _) {
     result == replies.feedback(:right)
       or result == replies.feedback(:wrong)
+      or result == replies.feedback(:wrong_again)
       or result == replies.feedback(:recorded)
   }
 

@@ -50,11 +50,12 @@ pub fn Trial.figure_at(self, place: Place) -> Figure {
 pub data Response { trial: Trial, looked_longer: Figure }
 
 // All that a visitor is told about an answer. It has no room for a length.
-pub type Feedback = right | wrong | recorded
+pub type Feedback = right | wrong | wrong_again | recorded
 
 pub type Visit {
   plan: List<Slot>,
   pub readonly answered: Size = 0,
+  pub readonly has_missed: Bool = false,  // Whether they've picked a shorter line in practice.
 
   // The result depends on these alone, and practice changes none of them.
   rising: Staircase = Staircase(-200),
@@ -143,16 +144,19 @@ pub fn Visit.answer(edit self, number: Int, place: Place) -> Feedback {
 
   claim if succeeds and before.trial() is some(asked) {
     spec picked = asked.figure_at(place)
+    spec is_longer = asked.pair.length(picked) > asked.pair.length(picked.other())
 
     if asked.purpose is :practice(_) {
-      // Practice leaves no trace, and says whether the line that was picked is really longer.
-      identical(self, Visit { ..before, answered: @answered })
-        and result
-          == if asked.pair.length(picked) > asked.pair.length(picked.other()) {
-            Feedback.right
-          } else {
-            Feedback.wrong
-          }
+      // Practice leaves no trace but whether there has been a miss. It says whether the line that
+      // was picked is really longer, and tells the first miss from the later ones.
+      identical(self, Visit { ..before, answered: @answered, has_missed: @has_missed })
+        and @has_missed == (before.has_missed or not is_longer)
+        and match result {
+          :right => is_longer
+          :wrong => not is_longer and not before.has_missed
+          :wrong_again => not is_longer and before.has_missed
+          :recorded => false
+        }
     } else {
       // Every other answer is kept, and gets the same feedback whatever was shown or picked.
       @responses == before.responses + [Response { trial: asked, looked_longer: picked }]
@@ -185,8 +189,13 @@ pub fn Visit.answer(edit self, number: Int, place: Place) -> Feedback {
   looked_longer = trial.figure_at(place)
   @answered += 1
   match trial.purpose {
-    :practice(longer) => return if looked_longer == longer { :right } else { :wrong }
-    :check(_) => {}
+    :practice(longer) => {
+      if looked_longer == longer { return :right }
+      if @has_missed { return :wrong_again }
+      @has_missed = true
+      return :wrong
+    }
+    :check(_) => {}  // A reminder here would be a verdict after practice.
     :staircase(:rising) => @rising.record(looked_longer)
     :staircase(:falling) => @falling.record(looked_longer)
   }

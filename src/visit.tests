@@ -7,9 +7,24 @@ test "only practice says whether an answer was right" (seed: u64) {
   var visit = Visit(seed)
   while visit.trial() is some(trial) {
     truth = looks_longer(trial, 0)
-    verdict: Feedback = if is_careful { :right } else { :wrong }
+    miss: Feedback = if trial.number == 1 { :wrong } else { :wrong_again }
+    verdict: Feedback = if is_careful { :right } else { miss }
     feedback = visit.answer(trial.number, if is_careful { truth } else { opposite(truth) })
     expect feedback == if trial.number <= 4 { verdict } else { :recorded }
+  }
+}
+
+test "every practice miss but the first brings the reminder, in a row or not" (seed: u64) {
+  var visit = Visit(seed), misses = 0
+  while visit.trial() is some(trial) and trial.number <= 4 {
+    longer = looks_longer(trial, 0)
+    if each(true, false) {
+      expect visit.answer(trial.number, longer) == :right
+    } else {
+      misses += 1
+      verdict: Feedback = if misses == 1 { :wrong } else { :wrong_again }
+      expect visit.answer(trial.number, opposite(longer)) == verdict
+    }
   }
 }
 
