@@ -3,12 +3,13 @@ import net
 import server/listener
 import server/saved_state
 import ./kiosk { Kiosk }
+import ./lengths { Bias }
 import ./protocol { Request }
 import ./refusal { Refusal }
 import ./replies
 import ./report
-import ./state { close_group, database, enter_gallery, open_group, State }
-import ./visit { Feedback, Place, Visit }
+import ./state { close_group, database, enter_gallery, Entry, open_group, State }
+import ./visit { Doubt, Feedback, Place, Visit }
 
 const max_line_size = 256
 
@@ -85,11 +86,14 @@ fn respond(edit kiosk: Kiosk, request: Request) -> Text {
     identical(kiosk, old kiosk)
   }
 
-  // ABANDON ends the visit, and START puts one with no answers in its place.
+  // ABANDON ends the visit, and START puts one with no answers and no misses in its place.
   claim if request is :abandon { succeeds and kiosk.visit is none }
   claim if request is :start(none) { succeeds }
   claim if succeeds and request is :start(_) {
-    kiosk.visit is some(fresh) and fresh.answered == 0 and fresh.responses.is_empty()
+    kiosk.visit is some(fresh)
+      and fresh.answered == 0
+      and fresh.responses.is_empty()
+      and not fresh.has_missed
   }
 
   // A visit is in the group that its own START named, as that was then, and otherwise in none.
@@ -190,6 +194,18 @@ fn respond(edit kiosk: Kiosk, request: Request) -> Text {
     asked.purpose is :practice(_) or result == "FEEDBACK recorded Got it."
   }
 
+  // The reminder goes just to someone who picks the shorter line in practice, and has done so
+  // before in the visit that this kiosk holds.
+  claim if succeeds
+      and request is :answer(_, place)
+      and old kiosk.visit is some(played)
+      and played.trial() is some(asked) {
+    spec picked = asked.figure_at(place)
+    spec is_shorter = asked.pair.length(picked) < asked.pair.length(picked.other())
+    (result == "FEEDBACK wrong That was the shorter line. Take your time, and tap the longer one.")
+      == (asked.number <= 4 and is_shorter and played.has_missed)
+  }
+
   // Only two replies have a visit's lengths: a trial to draw, and the reveal of a finished visit.
   claim if succeeds {
     match request {
@@ -250,6 +266,26 @@ fn answered(played: Visit, number: Int, place: Place) -> (Visit, Feedback) {
   var next = copy played
   feedback = next.answer(number, place)
   (next, feedback)
+}
+
+// Being reminded never changes a visitor's trials or result.
+pub proof fn reminders_change_nothing(one: Visit, other: Visit, place: Place, other_place: Place) {
+  require one.is_alike(other)
+
+  // Visits that are alike get the same trial, the same result and the same reveal.
+  claim one.trial() == other.trial() and one.outcome() == other.outcome()
+  claim every doubt: Doubt {
+    report.inconclusive(one, doubt) == report.inconclusive(other, doubt)
+  }
+
+  claim every bias: Bias, entry: Entry {
+    report.measured(one, bias, entry) == report.measured(other, bias, entry)
+  }
+
+  // They stay alike whatever each picks in practice, so long as they pick the same after it.
+  claim if one.trial() is some(asked) and (asked.number <= 4 or place == other_place) {
+    answered(one, asked.number, place).0.is_alike(answered(other, asked.number, other_place).0)
+  }
 }
 
 fn reveal_result(edit kiosk: Kiosk) -> Text {

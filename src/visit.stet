@@ -98,6 +98,11 @@ spec fn Visit.is_steady_on(self, track: Track, bias: Int) -> Bool {
   }
 }
 
+// Whether two visits differ in nothing but whether there was a miss in practice.
+pub spec fn Visit.is_alike(self, other: Visit) -> Bool {
+  identical(self, Visit { ..other, has_missed: @has_missed })
+}
+
 pub fn Visit.new(seed: u64) -> Visit { Visit { plan: plan.shuffled(seed) } }
 
 // The trial that's waiting for an answer, or none once they're over.
