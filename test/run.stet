@@ -1,6 +1,6 @@
 // A check of the built server, with real sockets and a real disk. A hundred kiosks take visitors at
 // once, until every bias has been through, and then the server is killed and started again. Each
-// kiosk opens a group, which all but its first visitor join.
+// kiosk opens a group, which all but its first visitor join. Most visitors miss some of practice.
 // Last, it's run with too little room for all of the kiosks.
 import exec
 import net
@@ -41,9 +41,18 @@ fn apparent_length(line: Str, bias: Int) -> Int {
   if line.contains("arrowheads") { length - bias } else { length }
 }
 
+// Taps the shorter line, for a visitor who has missed every trial before this one.
+fn Kiosk.miss_practice(edit self, number: Int) {
+  place = if @ask("NEXT").ends_with(":600") { "bottom" } else { "top" }
+  reply = @ask("ANSWER {number} {place}")
+  advice = if number == 1 { "Not quite." } else { "That was the shorter line." }
+  if not reply.starts_with("FEEDBACK wrong {advice} ") { panic("miss {number} got: {reply}") }
+}
+
 // Plays one visit, and returns the number of earlier visitors that its reveal gives.
-fn Kiosk.visit(edit self, bias: Int, start: Str) -> Int {
+fn Kiosk.visit(edit self, bias: Int, start: Str, to_miss: Int) -> Int {
   _ = @ask(start)
+  for number in 1..=to_miss { @miss_practice(number) }
   loop {
     reply = @ask("NEXT")
     ["TRIAL", number, _, top, bottom] = reply.words().list() else break
@@ -148,7 +157,7 @@ fn main() {
     if kiosk.ask("OPEN {name}") != "OPENED {name}" { panic("{name} wasn't opened") }
     for turn in 0..visitors_per_kiosk {
       start: Text = if turn == 0 { "START" } else { "START {name}" }
-      counts.push(kiosk.visit(-400 + turn * kiosks + i, start))
+      counts.push(kiosk.visit(-400 + turn * kiosks + i, start, to_miss: (turn + i) % 5))
     }
 
     counts
