@@ -15,7 +15,8 @@ Each trial shows two lines, one above the other. One has arrowheads, `<--->`, an
 tails, `>---<`. The visitor picks the one that looks longer. Their *bias* is how much longer the line
 with arrowheads has to be for the two to look equal, as a percentage of the line with tails.
 
-- **Practice** is four obvious pairs, each answered with "right" or "wrong".
+- **Practice** is four obvious pairs, each answered with "right" or "wrong". From a visitor's second
+  miss there, "wrong" comes with a reminder to tap the longer line.
 - **Two staircases** start at -20% and +60%, and stay between -40% and +80%. Each shortens the line
   with arrowheads when it looked longer, and lengthens it otherwise. The step starts at 16 points
   and halves at each reversal, down to 2.
@@ -98,6 +99,18 @@ bytes (`bad_request`), after an hour of silence or 30 seconds on one unfinished 
 has no room (`full`) and when it's stopping (`shutdown`). The kiosk should then connect again. A
 connection that begins as HTTP or TLS is closed with no `BYE`.
 
+## The reminder
+A visitor misses a practice pair by picking its shorter line. The first miss of a visit gets the first
+of these replies. Each later one gets the reminder, whether or not the misses were in a row:
+
+    FEEDBACK wrong Not quite. Compare just the lines, and ignore their ends.
+    FEEDBACK wrong That was the shorter line. Take your time, and tap the longer one.
+
+- Only practice, which is trials 1 to 4, gives the reminder. A missed check is just as obvious, but
+  gets `FEEDBACK recorded Got it.`, since nobody is told after practice whether they were right.
+- Each accepted `START` begins with no misses. A refused answer isn't a miss, and a request that leaves
+  the visit as it is leaves its misses too. They're never saved.
+
 ## Groups and charts
 A group lets a class spread over several kiosks, and then see its own results beside everyone's. Every
 kiosk can use every group, and **any kiosk can close any group,** which loses its figures for good.
@@ -157,7 +170,7 @@ The proofs start from a parsed request. They assume that Stet's libraries, such 
 listener, work as documented, and they don't rule out a panic.
 
 **No lengths before the reveal**
-- An accepted answer's reply is one of three fixed sentences, none of which has a digit. After
+- An accepted answer's reply is one of four fixed sentences, none of which has a digit. After
   practice it's always the same one.
 - `START`, `ABANDON`, `DONE` and refusals have fixed wording, and `GALLERY`, `GROUPS` and `CHART`
   are worked out from what's saved alone. The reply to `OPEN` or `CLOSE` depends only on the name and
@@ -171,8 +184,8 @@ listener, work as documented, and they don't rule out a panic.
 **The trials and the result**
 - Each accepted `START` makes a new visit from 64 freshly drawn random bits.
 - Just the first four trials are practice, and answering one changes nothing in the visit but the
-  trial's number. The trials end as described above, and every finished visit has had all eight
-  checks, each with one line three times as long as the other.
+  trial's number and whether there has been a miss. The trials end as described above, and every
+  finished visit has had all eight checks, each with one line three times as long as the other.
 - `NEXT` is refused just when there's no visit. The current trial can always be answered, and no
   other can.
 - A staircase's trial shows that staircase's difference, and its answer moves that staircase alone.
@@ -186,6 +199,13 @@ listener, work as documented, and they don't rule out a panic.
   result more than 2 points from that bias, if it's between -40% and +80%. If they're steady on
   just one staircase, whatever they do on the other, they're never given one more than 8 points out.
 - A visitor who is steady on both staircases, at any one bias, is never `inconsistent`.
+
+**The reminder**
+- An answer gets the reminder just when it's accepted, picks the shorter line in practice, and follows
+  another such miss in the visit that its kiosk holds. Each accepted `START` begins with no misses.
+- Two visits that differ only in whether there was a miss get the same trials, result and reveal,
+  whatever each picks in practice, so long as they pick the same after it and the gallery and their
+  group say the same of them.
 
 **The gallery**
 - `ABANDON` ends a visit, and an accepted `START` replaces it. It also ends two minutes after that
@@ -222,8 +242,9 @@ listener, work as documented, and they don't rule out a panic.
   text. That includes the `PEERS` line, `OPENED`, `CLOSED` and which groups `GROUPS` lists. Of that
   text, it's proved only that `TRIAL` gives its trial's number, that `TRIAL` and `SAW` give each
   line its own place and length, and that `SAW` ends with the line that was picked.
-- That a connection carries its kiosk from one request to the next, and forgets the visit when it
-  closes.
+- That a connection carries its own kiosk, and so its visitor's misses, from one request to the next,
+  and forgets the visit when it closes.
+- The wording of the replies to a right answer and to a first miss.
 - That the shuffle varies every position, keeps the staircases level, and shows each kind of trial
   both ways up. Where the staircases start, and the size of their first step.
 - That a steady visitor does get a result, at every bias from -40% to +79.9%. Nine in ten noisy ones
