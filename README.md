@@ -166,8 +166,10 @@ A gallery that was saved before there were groups opens as it was. Once a group 
 build from before groups refuses the data.
 
 ## What's proved
-The proofs start from a parsed request. They assume that Stet's libraries, such as the store and the
-listener, work as documented, and they don't rule out a panic.
+The proofs start from a parsed request, and most stop before the reply is turned into text. So a
+visitor's bias and counts are proved, but the lines that report them, such as `RESULT` and `COUNTED`,
+are only tested. The proofs assume that Stet's libraries, such as the store and the listener, work as
+documented, and they don't rule out a panic.
 
 **No lengths before the reveal**
 - An accepted answer's reply is one of four fixed sentences, none of which has a digit. After
@@ -203,14 +205,11 @@ listener, work as documented, and they don't rule out a panic.
 **The reminder**
 - An answer gets the reminder just when it's accepted, picks the shorter line in practice, and follows
   another such miss in the visit that its kiosk holds. Each accepted `START` begins with no misses.
-- Two visits that differ only in whether there was a miss get the same trials, result and reveal,
-  whatever each picks in practice, so long as they pick the same after it and the gallery and their
-  group say the same of them.
+- Missing in practice, and being reminded, never changes a visitor's trials, result or reveal.
 
 **The gallery**
-- `ABANDON` ends a visit, and an accepted `START` replaces it. It also ends two minutes after that
-  or the last accepted answer, by a clock that's read after each request arrives. No request brings
-  an ended visit back, and a refused one leaves the visit as it was.
+- A visit ends at `ABANDON`, at the next accepted `START`, or after two minutes with no accepted
+  answer. No request brings an ended visit back, and a refused one leaves the visit as it was.
 - Only `REVEAL` writes to the gallery, and only for a finished visit that the kiosk still holds and
   that has a bias. So abandoned and inconclusive visits stay out. Such a reveal is always accepted,
   tries exactly one save, and ends the visit.
@@ -219,8 +218,8 @@ listener, work as documented, and they don't rule out a panic.
 - `lower`, `same` and `higher` count the visitors saved before this one whose bias is below, equal to
   and above theirs, and the median is those visitors' median. If the save fails, they're from the
   gallery as it was when the reveal began.
-- None of the gallery's counts ever goes down, and a change adds one visitor to it at most. Every
-  save checks these two as well.
+- None of the gallery's counts ever goes down, and no save adds more than one visitor. Both are also
+  checked at every save.
 
 **Groups and charts**
 - `START name` and `CHART name` are accepted just when that group is open. A visit belongs to the
@@ -230,10 +229,11 @@ listener, work as documented, and they don't rule out a panic.
 - A name that's opened again is another group. Every save checks this as well.
 - A visitor is compared with their group just when it's still open, in the same way and at the same
   moment as with the gallery.
-- Opening or closing a group never changes the gallery, another group or the kiosk's visit. Only
-  `OPEN` and `CLOSE` do either, and just to the group that they name.
-- Unless the store fails, `OPEN` is refused just when the name is taken or 100 groups are open, and
-  `CLOSE` just when the name isn't open. Each is marked as saved just when its one save succeeds.
+- Only `OPEN` opens a group and only `CLOSE` closes one, and it's the group that they name. Neither
+  changes the gallery, another group or the kiosk's visit.
+- Unless the store fails, `OPEN` makes a group just when the name is free and fewer than 100 are open,
+  and `CLOSE` removes one just when it's open. Each is marked as saved just when its one save succeeds.
+  That the kiosk otherwise gets the right `ERR` is only tested.
 - A chart's first line and its bars come from one reading of what's saved. Each of the 24 bars counts
   just the visitors whose bias is in its range, and the bars add up to all of the chart's visitors.
 
@@ -249,8 +249,8 @@ listener, work as documented, and they don't rule out a panic.
   both ways up. Where the staircases start, and the size of their first step.
 - That a steady visitor does get a result, at every bias from -40% to +79.9%. Nine in ten noisy ones
   are measured to within 4 points, and fewer than one in twenty who tap at random get a result. One
-  mis-tap keeps a bias from 0% to 40% within 2 points, but two can still put it over 6 points out.
-  All are simulated, and no real visitors have tried it.
+  mis-tap keeps a bias from 0% to 40% within about 2 points, but two can still put it over 6 points
+  out. All are simulated, and no real visitors have tried it.
 - How many guessers and honest visitors the 12-point limit stops.
 - That kiosks can finish at the same time, that a counted visitor survives a crash or a power
   failure, and whether a failed save says `no` or `unknown`.
