@@ -1,13 +1,5 @@
 # Notes
 
-## Open questions
-- Should a missed check bring the reminder too? The reminder was asked for on every easy pair, one
-  with a line three times as long as the other, and the eight checks are such pairs. But it says
-  "wrong", and by rule 1 nobody is told that after practice. So rule 1 is kept: only practice gives
-  the reminder, and a missed check still gets `FEEDBACK recorded Got it.` The cost is that someone
-  who misses fewer than two practice pairs is never reminded. Reminding them would take an exception
-  to rule 1, and would mostly come too late, as two missed checks make the result inconclusive.
-
 ## Rules that always hold
 1. Nothing that I'm told before the reveal gives a line's true length. `TRIAL` carries the lengths
    for drawing, and the kiosk mustn't print them. Practice says "right" or "wrong", and after
