@@ -5,63 +5,28 @@
 import exec
 import net
 import settings
-import streams
 import tasks
 import unix
+import ./client { connect, Kiosk, start_server }
 
 const kiosks = 100
 const visitors_per_kiosk = 12
 
-unique type Kiosk { socket: net.Conn, lines: streams.LineReader }
-
-fn connect(port: net.Port) -> Kiosk {
-  Kiosk { socket: net.connect("127.0.0.1", port), lines: streams.LineReader(1_000) }
-}
-
-fn Kiosk.receive(edit self) -> Text {
-  if not @socket.next_line(edit @lines) { panic("the server hung up") }
-  @lines.line().utf8_lossy()
-}
-
-fn Kiosk.ask(edit self, request: Str) -> Text {
-  @socket.add("{request}\n".bytes)
-  @receive()
-}
-
-// For a reply that has several lines.
-fn Kiosk.ask_to_end(edit self, request: Str) -> Text {
-  var reply = @ask(request)
-  while not reply.ends_with("\nEND") { reply.add("\n{@receive()}") }
-  reply
-}
-
-// How long a line such as "top=tails:1000" looks to a visitor with this bias.
-fn apparent_length(line: Str, bias: Int) -> Int {
-  length = line.split(':').last()?.to_int() else panic("no length in {line}")
-  if line.contains("arrowheads") { length - bias } else { length }
-}
-
 // Taps the shorter line, for a visitor who has missed every trial before this one.
-fn Kiosk.miss_practice(edit self, number: Int) {
-  place = if @ask("NEXT").ends_with(":600") { "bottom" } else { "top" }
-  reply = @ask("ANSWER {number} {place}")
+fn miss_practice(edit kiosk: Kiosk, number: Int) {
+  place = if kiosk.ask("NEXT").ends_with(":600") { "bottom" } else { "top" }
+  reply = kiosk.ask("ANSWER {number} {place}")
   advice = if number == 1 { "Not quite." } else { "That was the shorter line." }
   if not reply.starts_with("FEEDBACK wrong {advice} ") { panic("miss {number} got: {reply}") }
 }
 
 // Plays one visit, and returns the number of earlier visitors that its reveal gives.
-fn Kiosk.visit(edit self, bias: Int, start: Str, to_miss: Int) -> Int {
-  _ = @ask(start)
-  for number in 1..=to_miss { @miss_practice(number) }
-  loop {
-    reply = @ask("NEXT")
-    ["TRIAL", number, _, top, bottom] = reply.words().list() else break
-    lead = apparent_length(top, bias) - apparent_length(bottom, bias)
-    is_top = lead > 0 or (lead == 0 and top.contains("tails"))
-    _ = @ask("ANSWER {number} {if is_top { "top" } else { "bottom" }}")
-  }
+fn visit(edit kiosk: Kiosk, bias: Int, start: Str, to_miss: Int) -> Int {
+  _ = kiosk.ask(start)
+  for number in 1..=to_miss { miss_practice(edit kiosk, number) }
+  while kiosk.next_answer(bias) is some(answer) { _ = kiosk.ask(answer) }
 
-  report = @ask_to_end("REVEAL")
+  report = kiosk.ask_to_end("REVEAL")
   measured = 10.0 * number_after(report, "RESULT measured bias=")
   if (measured - F64(bias)).abs() > 20.5 { panic("wrong result for a bias of {bias}: {report}") }
   number_after(report, "EARLIER visitors=").to_int() else panic("wrong count")
@@ -70,27 +35,6 @@ fn Kiosk.visit(edit self, bias: Int, start: Str, to_miss: Int) -> Int {
 fn number_after(report: Str, label: Str) -> F64 {
   (_, rest) = report.cut_text(label)
   rest?.words().first()?.to_float() else panic("no {label} in {report}")
-}
-
-fn start_server(port: net.Port, max_files: Int? = none) -> exec.Child {
-  program = Env.get("PROGRAM") else panic("PROGRAM isn't set")
-  address = "127.0.0.1:{port}"
-  command = if max_files is some(limit) {
-    exec.any_program("sh", [
-      "-c",
-      `ulimit -n "$1" && exec "$0" --listen "$2"`,
-      copy Str(program),
-      "{limit}",
-      address,
-    ])
-  } else {
-    exec.any_program(program, ["--listen", address])
-  }
-
-  :started(server) = exec.start(command, exec.Start { output: :pipe, error: :inherit })
-    else panic("the server didn't start")
-  if Exec.stream(server, :output)?.next() is none { panic("the server didn't start") }
-  server
 }
 
 fn read_gallery(port: net.Port) -> Text {
@@ -157,7 +101,7 @@ fn main() {
     if kiosk.ask("OPEN {name}") != "OPENED {name}" { panic("{name} wasn't opened") }
     for turn in 0..visitors_per_kiosk {
       start: Text = if turn == 0 { "START" } else { "START {name}" }
-      counts.push(kiosk.visit(-400 + turn * kiosks + i, start, to_miss: (turn + i) % 5))
+      counts.push(visit(edit kiosk, -400 + turn * kiosks + i, start, to_miss: (turn + i) % 5))
     }
 
     counts
