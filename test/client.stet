@@ -27,6 +27,18 @@ pub fn start_server(port: net.Port, max_files: Int? = none) -> exec.Child {
   server
 }
 
+// Has strace delay or fail the server's system calls, until it's stopped. Each fault is an `inject`
+// expression. Returns none if this machine has no strace, or doesn't let it attach.
+pub fn inject_faults(server: exec.Child, faults: [Str]) -> exec.Child? {
+  var words: List<Text> = ["-f", "-o", "/dev/null", "-p", "{Exec.pid(server)}"]
+  for fault in faults { words.push("--inject={fault}") }
+
+  :started(tracer) = exec.start(exec.any_program("strace", words), exec.Start { error: :pipe })
+    else return none
+  said = try Exec.stream(tracer, :error)?.next()
+  if said.contains(" attached") { tracer } else { none }
+}
+
 pub unique type Kiosk { socket: net.Conn, lines: streams.LineReader }
 
 pub fn connect(port: net.Port) -> Kiosk {
@@ -38,14 +50,22 @@ pub fn Kiosk.receive(edit self) -> Text {
   @lines.line().utf8_lossy()
 }
 
+pub fn Kiosk.send(edit self, request: Str) { @socket.add("{request}\n".bytes) }
+
 pub fn Kiosk.ask(edit self, request: Str) -> Text {
-  @socket.add("{request}\n".bytes)
+  @send(request)
   @receive()
 }
 
 // For a reply that has several lines.
 pub fn Kiosk.ask_to_end(edit self, request: Str) -> Text {
-  var reply = @ask(request)
+  @send(request)
+  @receive_to_end()
+}
+
+pub fn Kiosk.receive_to_end(edit self) -> Text {
+  var reply = @receive()
+  if reply.starts_with("ERR ") { return reply }
   while not reply.ends_with("\nEND") { reply.add("\n{@receive()}") }
   reply
 }
