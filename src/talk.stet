@@ -56,6 +56,11 @@ pub fn handle_connection(edit connection: listener.Connection) {
     listener.Connection.flush,
   ]
 
+  // A store that waits for the disk can block whichever thread calls it, even just to read. So
+  // nothing that a kiosk asks for uses the store, or a file, on the thread that all kiosks share.
+  claim never uses saved_state.Store
+  claim never uses files
+
   // When the connection ends, an unfinished visit goes with it.
   var kiosk = Kiosk(read_clock())
   loop {
