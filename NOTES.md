@@ -31,8 +31,8 @@
 - Means are rounded toward zero, to a tenth of a point.
 - The two minutes run from START or the last accepted answer, so they also limit the wait for REVEAL.
 - A visitor is counted once the server acts on REVEAL, even if the reply never reaches the kiosk.
-- `REVEAL`, `OPEN` and `CLOSE` wait for the disk, however slow it is. Other kiosks' trials carry on
-  meanwhile, and they see the change only once it's saved.
+- `OPEN`, `CLOSE` and a `REVEAL` with a bias wait for the disk, however slow it is. Every other request
+  from another kiosk is answered at once meanwhile, and sees the change only once it's saved.
 - After a failed sync, and until the disk works again, `OPEN` and `CLOSE` get `ERR not_saved` even
   where another refusal would apply, since the server can't be sure which groups are open.
 - If a member's save fails, they get `PEERS` just if their group was open when the reveal began.

@@ -168,8 +168,8 @@ build from before groups refuses the data.
 ## What's proved
 The proofs start from a parsed request, and most stop before the reply is turned into text. So a
 visitor's bias and counts are proved, but the lines that report them, such as `RESULT` and `COUNTED`,
-are only tested. The proofs assume that Stet's libraries, such as the store and the listener, work as
-documented, and they don't rule out a panic.
+are only tested. The proofs assume that Stet's libraries, such as the store, the listener and the
+mailbox between their threads, work as documented, and they don't rule out a panic.
 
 **No lengths before the reveal**
 - An accepted answer's reply is one of four fixed sentences, none of which has a digit. After
@@ -237,6 +237,10 @@ documented, and they don't rule out a panic.
 - A chart's first line and its bars come from one reading of what's saved. Each of the 24 bars counts
   just the visitors whose bias is in its range, and the bars add up to all of the chart's visitors.
 
+**A slow disk**
+- The code that serves a kiosk never uses the store or a file itself. It asks for changes through the
+  mailbox, and reads a snapshot of what's saved, which is renewed after each save and before its reply.
+
 **Only tested:**
 - Parsing requests and names, and turning a trial, a result, the gallery, a group or a chart into
   text. That includes the `PEERS` line, `OPENED`, `CLOSED` and which groups `GROUPS` lists. Of that
@@ -255,5 +259,7 @@ documented, and they don't rule out a panic.
 - That kiosks can finish at the same time, that a counted visitor survives a crash or a power
   failure, and whether a failed save says `no` or `unknown`.
 - That groups survive those too, that no crash parts a member's two counts, and whether a failed
-  `OPEN` or `CLOSE` says `ERR not_saved` or `UNSURE`. That trials don't wait for a save.
+  `OPEN` or `CLOSE` says `ERR not_saved` or `UNSURE`.
+- That the store and the kiosks run on separate threads, so a request that saves nothing doesn't wait
+  for the disk. That's tried on the built server, with a save that hangs for 200 seconds.
 - When the server says `BYE`.

@@ -2,13 +2,16 @@
 //
 // Runs museum kiosks through a measurement of the Müller-Lyer illusion. README.md has the protocol.
 import cli
+import cores
 import net
 import system
 import tasks
 import server/listener
+import server/mailbox
 import server/saved_state
 import ./kiosk { Kiosk }
-import ./state { close_group, database, enter_gallery, open_group }
+import ./saver { close_group, enter_gallery, open_group }
+import ./state { database, save_closing, save_opening, save_visitor }
 import ./talk
 
 // A request enters one visitor at most, and only with the result of a visit that it has finished.
@@ -19,8 +22,14 @@ claim before enter_gallery(measurement, membership) inside talk.respond {
     }
 }
 
-claim never uses saved_state.Database.change except [enter_gallery, open_group, close_group]
+// Only REVEAL, OPEN and CLOSE ask for a change, and the store makes no change but one that's asked
+// for.
+claim never uses mailbox.call except [enter_gallery, open_group, close_group]
+claim never uses saved_state.Database.change except [save_visitor, save_opening, save_closing]
 claim never uses saved_state.Database.write
+claim never uses save_visitor except [saver.make_changes]
+claim never uses save_opening except [saver.make_changes]
+claim never uses save_closing except [saver.make_changes]
 
 // Between requests, nothing can start, answer or finish a visit, or open or close a group.
 claim never uses open_group except [talk.respond]
@@ -53,6 +62,13 @@ fn main() {
   options = cli.read<Options>("illusion")
   folder: Path = options.data?.path() else "data"
   with saved_state.Store = database.open_in(folder) {
-    database.upkeep().run(() => serve(options.listen))
+    with saver.Changes = mailbox.new(), saver.Latest = saver.Snapshot(database.state()) {
+      // The store and its upkeep have main's thread, and the kiosks have a second, even on one CPU.
+      database.upkeep().run(() => cores.each(2, core => {
+        if core == 0 { return saver.run() }
+        serve(options.listen)
+        saver.Changes.close()
+      }))
+    }
   }
 }

@@ -929,6 +929,20 @@ test "a reveal waits for a slow disk, and other kiosks carry on meanwhile" {
   })
 }
 
+test "a visitor whose kiosk hangs up during their save is seen in the gallery once it ends" {
+  with_server(() => {
+    _ = take_trials("east", 205)
+    set_disk_fault(:slow(30s))
+    expect send("east", "REVEAL") == ""
+    close("east")
+    expect send("west", "GALLERY") == empty_gallery
+
+    set_disk_fault(:ok)
+    wait(30s)
+    expect send("west", "GALLERY") == "GALLERY visitors=1 median=21.0"
+  })
+}
+
 test "a reveal that waits for the disk doesn't hold up the replies before it" {
   with_server(() => {
     _ = take_trials("kiosk", 205, stop_after: 43)

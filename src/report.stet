@@ -2,7 +2,8 @@
 import ./gallery { Comparison }
 import ./lengths { as_percent, Bias }
 import ./replies
-import ./state { Entry, Standing }
+import ./saver { Entry }
+import ./state { Standing }
 import ./visit { Doubt, pair_differing_by, Place, Response, Visit }
 
 pub fn measured(played: Visit, bias: Bias, entry: Entry) -> Text {

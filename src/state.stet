@@ -1,6 +1,5 @@
 // What the server saves. That's only a count for each bias, in the gallery and in each open group,
 // so it doesn't grow with the years and doesn't say who any visitor was.
-import error
 import server/rules
 import server/saved_state
 import server/store
@@ -70,14 +69,11 @@ fn State.add_visitor(edit self, bias: Bias) {
   @tallies.put(bias, Tally { visitors: @visitors_at(bias) + 1 })
 }
 
-// Whether a visitor is now in the gallery. A save that fails may still have reached the disk.
-pub type Counted = yes | no | unknown
-
 // Where a bias stands among everyone, and among the visitor's own group if that's still open.
 pub data Standing { earlier: Comparison, peers: Peers? }
 pub data Peers { group: Name, earlier: Comparison }
 
-fn State.standing(self, bias: Bias, membership: Membership?) -> Standing {
+pub fn State.standing(self, bias: Bias, membership: Membership?) -> Standing {
   claim result.earlier == @gallery().compare(bias) and result.peers == @peers(bias, membership)
 
   Standing { earlier: @gallery().compare(bias), peers: @peers(bias, membership) }
@@ -99,29 +95,16 @@ fn State.peers(self, bias: Bias, membership: Membership?) -> Peers? {
   Peers { group: member.name, earlier: (try @group_of(member)).members.compare(bias) }
 }
 
-pub data Entry { standing: Standing, counted: Counted }
-
 // Compares a visitor with the earlier ones and adds them, to the gallery and to their group, in one
-// change. If that can't be saved, they still get a comparison. It isn't tried again, since that
-// could count them twice.
-pub fn enter_gallery(measurement: Measurement, membership: Membership?) -> Entry {
+// change.
+pub fn save_visitor(measurement: Measurement, membership: Membership?) -> Standing {
   claim saved_state.Database.change.calls.size == 1
-
-  // The visitor is told "yes" just when the change was saved, and then gets its comparison.
+  claim succeeds == (saved_state.Database.change returned _)
   claim every saved_state.Database<State>.change<Standing>(_, _) returned standing {
-    result == Entry { standing, counted: :yes }
+    succeeds and result == standing
   }
 
-  claim (result.counted is :yes) == (saved_state.Database.change returned _)
-
-  // Otherwise they're compared with a state that was read before the change, so can't include them.
-  claim before saved_state.Database.state(_) { saved_state.Database.change never called }
-  claim result.counted is :yes or any saved_state.Database<State>.state(_) returned saved {
-    result.standing == saved.standing(measurement.bias, membership)
-  }
-
-  on_arrival = database.state()
-  standing = database.change(rules.no_caller(), (state, _) => {
+  database.change(rules.no_caller(), (state, _) => {
     // The change adds one visitor, at the bias that was measured, and touches no other count.
     claim every bias: Bias {
       state.visitors_at(bias) == (old state).visitors_at(bias) + Int(bias == measurement.bias)
@@ -150,13 +133,7 @@ pub fn enter_gallery(measurement: Measurement, membership: Membership?) -> Entry
     state.add_visitor(measurement.bias)
     if membership is some(member) { state.add_member(member, measurement.bias) }
     compared
-  }) catch e {
-    Log.line("can't save a visitor's result: {e}")
-    counted: Counted = if e.had_no_effect() { :no } else { :unknown }
-    return Entry { standing: on_arrival.standing(measurement.bias, membership), counted }
-  }
-
-  Entry { standing, counted: :yes }
+  })
 }
 
 // ## Groups
@@ -227,12 +204,9 @@ spec fn State.differs_only_in(self, before: State, name: Name) -> Bool {
   }
 }
 
-// How a change to a group ended, if it wasn't refused.
-pub type Saved = yes | unknown
-
-pub fn open_group(name: Name) -> Saved {
+pub fn save_opening(name: Name) {
   claim saved_state.Database.change.calls.size == 1
-  claim (succeeds and result is :yes) == (saved_state.Database.change returned _)
+  claim succeeds == (saved_state.Database.change returned _)
 
   database.change(rules.no_caller(), (state, _) => {
     claim state.differs_only_in(old state, name)
@@ -246,31 +220,17 @@ pub fn open_group(name: Name) -> Saved {
     }
 
     state.open(name)
-  }) catch error.Error(e) {
-    return failed_save(name, e)
-  }
-
-  :yes
+  })
 }
 
-pub fn close_group(name: Name) -> Saved {
+pub fn save_closing(name: Name) {
   claim saved_state.Database.change.calls.size == 1
-  claim (succeeds and result is :yes) == (saved_state.Database.change returned _)
+  claim succeeds == (saved_state.Database.change returned _)
 
   database.change(rules.no_caller(), (state, _) => {
     claim state.differs_only_in(old state, name) and not state.is_open(name)
     claim succeeds == (old state).is_open(name)
 
     state.close(name)
-  }) catch error.Error(e) {
-    return failed_save(name, e)
-  }
-
-  :yes
-}
-
-fn failed_save(name: Name, e: error.Error) -> Saved {
-  Log.line("can't save a change to the group {name}: {e}")
-  if e.had_no_effect() { fail Refusal.not_saved }
-  :unknown
+  })
 }

@@ -8,7 +8,7 @@ import ./protocol { Request }
 import ./refusal { Refusal }
 import ./replies
 import ./report
-import ./state { close_group, database, enter_gallery, Entry, open_group, State }
+import ./saver { close_group, enter_gallery, Entry, latest_saved, open_group }
 import ./visit { Doubt, Feedback, Place, Visit }
 
 const max_line_size = 256
@@ -105,12 +105,12 @@ fn respond(edit kiosk: Kiosk, request: Request) -> Text {
   claim if request is :start(none) { kiosk.membership is none }
   claim if request is not :start(_) { kiosk.membership == old kiosk.membership }
   claim if succeeds and request is :start(some(name)) {
-    any saved_state.Database<State>.state(_) returned saved { kiosk.membership == saved.join(name) }
+    any latest_saved() returned saved { kiosk.membership == saved.join(name) }
   }
 
   // A group can be joined or charted just when it's open.
   claim if request is :start(some(name)) | :chart(some(name)) {
-    any saved_state.Database<State>.state(_) returned saved {
+    any latest_saved() returned saved {
       if saved.is_open(name) { succeeds } else { fails Refusal.no_group }
     }
   }
@@ -223,16 +223,16 @@ fn respond(edit kiosk: Kiosk, request: Request) -> Text {
       :answer(_, _) => not result.bytes.any(byte => byte.is_digit())
       :reveal_result => (old kiosk).visit is some(played) and played.trial() is none
       :abandon => result == "ABANDONED"
-      :gallery => any saved_state.Database<State>.state(_) returned saved {
+      :gallery => any latest_saved() returned saved {
         result == replies.statistics(saved.gallery())
       }
-      :chart(none) => any saved_state.Database<State>.state(_) returned saved {
+      :chart(none) => any latest_saved() returned saved {
         result == replies.gallery_chart(saved.gallery())
       }
-      :chart(some(name)) => any saved_state.Database<State>.state(_) returned saved {
+      :chart(some(name)) => any latest_saved() returned saved {
         result == replies.group_chart(name, saved.group(name).members)
       }
-      :groups => any saved_state.Database<State>.state(_) returned saved {
+      :groups => any latest_saved() returned saved {
         result == replies.group_list(saved.open_groups())
       }
       :open(name) => any open_group(_) returned outcome { result == replies.opened(name, outcome) }
@@ -245,7 +245,7 @@ fn respond(edit kiosk: Kiosk, request: Request) -> Text {
 
   match request {
     :start(group) => {
-      membership = if group is some(name) { some(database.state().join(name)) } else { none }
+      membership = if group is some(name) { some(latest_saved().join(name)) } else { none }
       kiosk.start(Random.bytes(8).load_le64(0), membership)
       replies.started()
     }
@@ -256,10 +256,10 @@ fn respond(edit kiosk: Kiosk, request: Request) -> Text {
       kiosk.abandon()
       "ABANDONED"
     }
-    :gallery => replies.statistics(database.state().gallery())
-    :chart(none) => replies.gallery_chart(database.state().gallery())
-    :chart(some(name)) => replies.group_chart(name, database.state().group(name).members)
-    :groups => replies.group_list(database.state().open_groups())
+    :gallery => replies.statistics(latest_saved().gallery())
+    :chart(none) => replies.gallery_chart(latest_saved().gallery())
+    :chart(some(name)) => replies.group_chart(name, latest_saved().group(name).members)
+    :groups => replies.group_list(latest_saved().open_groups())
     :open(name) => replies.opened(name, open_group(name))
     :close(name) => replies.closed(name, close_group(name))
     :misnamed => fail Refusal.bad_name

@@ -33,8 +33,8 @@ pub fn inject_faults(server: exec.Child, faults: [Str]) -> exec.Child? {
   var words: List<Text> = ["-f", "-o", "/dev/null", "-p", "{Exec.pid(server)}"]
   for fault in faults { words.push("--inject={fault}") }
 
-  :started(tracer) = exec.start(exec.any_program("strace", words), exec.Start { error: :pipe })
-    else return none
+  :started(tracer) =
+    exec.start(exec.any_program("strace", words), exec.Start { error: :pipe }) else return none
   said = try Exec.stream(tracer, :error)?.next()
   if said.contains(" attached") { tracer } else { none }
 }
