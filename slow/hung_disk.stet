@@ -1,4 +1,4 @@
-// A check of the built server while one save hangs for minutes. It takes about six, so the gate
+// A check of the built server while one save hangs for minutes. It takes about four, so the gate
 // doesn't run it. It needs strace, and leaves its data in the folder that it's run from:
 //
 //     PROGRAM=tmp/main PORT=7000 stet run slow/hung_disk.stet
@@ -49,11 +49,13 @@ fn take_trials(edit kiosk: Kiosk, bias: Int, pace: Duration = 0s, stop_after: In
   }
 }
 
-// A visitor gets every reply at once while another's reveal waits.
-fn check_steady_visitor(port: net.Port) {
+// A visitor gets every reply at once while another's reveal waits. One who walks away meanwhile
+// loses their visit, after no more than the usual two minutes.
+fn check_slow_reveal(port: net.Port) {
   server = start_server(port)
-  var east = connect(port)
+  var east = connect(port), north = connect(port)
   take_trials(edit east, 205)
+  require_start(north.ask("START"), "STARTED ")
   send_slowly(server, edit east, "REVEAL", 200s, () => {
     var west = connect(port)
     take_trials(edit west, 305, pace: 5s)
@@ -62,9 +64,26 @@ fn check_steady_visitor(port: net.Port) {
 
   require_counted(east.receive_to_end(), "21.0")
   require_start(east.ask("GALLERY"), "GALLERY visitors=2 median=21.0")
+  require_start(north.ask("NEXT"), "ERR no_visit")
+}
+
+// A slow OPEN ends neither its own kiosk's visit nor one whose reveal waits behind it.
+fn check_slow_open(port: net.Port) {
+  server = start_server(port)
+  var east = connect(port)
+  take_trials(edit east, 205, stop_after: 10)
+  send_slowly(server, edit east, "OPEN ash", 200s, () => {
+    var west = connect(port)
+    take_trials(edit west, 305, pace: 1_250ms)
+    pause(10s)
+    require_counted(west.ask_to_end("REVEAL"), "30.9")
+  })
+
+  require_start(east.receive(), "OPENED ash")
+  require_start(east.ask("NEXT"), "TRIAL 11 ")
 }
 
 fn main() {
   port = settings.port("PORT") else panic("PORT isn't set")
-  check_steady_visitor(port)
+  _ = tasks.all(() => check_slow_reveal(port), () => check_slow_open(port + 1))
 }

@@ -1100,3 +1100,82 @@ test "whatever fails as one group opens and another closes, both replies tell th
     expect send("other", "GALLERY") == "GALLERY visitors=1 median=21.0"
   })
 }
+
+// ## The two minutes, on a slow disk
+
+// Sends a request that saves, and makes each sync that begins in the next `delay` take that long.
+// Returns the reply, once it has come and `meanwhile` has ended. After a minute the store syncs
+// again with a call that blocks, which stops the whole scene. So the save may take longer than
+// `delay`, and here it holds up every kiosk, as a disk that stopped the whole server would.
+fn send_slowly(kiosk: Str, request: Str, delay: Duration, meanwhile: fn()) -> Text {
+  set_disk_fault(:slow(delay))
+  expect write_bytes(kiosk, "{request}\n", 100ms).bytes().is_empty()
+  _ = tasks.all(meanwhile, () => {
+    wait(delay - 1s)
+    set_disk_fault(:ok)
+  })
+
+  write_bytes(kiosk, "", 1h).bytes().utf8_lossy().trim_end()
+}
+
+// Starts a visit, and thinks about each trial for `pace`.
+fn take_trials_at_pace(kiosk: Str, bias: Int, pace: Duration) {
+  start_visit(kiosk, none)
+  while next_drawing(kiosk) is some(drawing) {
+    wait(pace)
+    answer = "ANSWER {drawing.number} {drawing.looks_longer(bias)}"
+    expect send(kiosk, answer).starts_with("FEEDBACK ")
+  }
+}
+
+fn is_counted_at(reply: Str, percent: Str) -> Bool {
+  reply.starts_with("RESULT measured bias={percent}\n") and reply.contains("\nCOUNTED yes\n")
+}
+
+test "a visitor who keeps answering keeps their visit, however long another's reveal takes" {
+  with_server(() => {
+    _ = take_trials("east", 205)
+    reply = send_slowly("east", "REVEAL", 200s, () => take_trials_at_pace("west", 305, 5s))
+    expect is_counted_at(reply, "21.0")
+    expect is_counted_at(send("west", "REVEAL"), "30.9")
+    expect send("west", "GALLERY") == "GALLERY visitors=2 median=21.0"
+  })
+}
+
+test "a slow OPEN ends neither its own kiosk's visit nor one that's ready for its reveal" {
+  with_server(() => {
+    _ = take_trials("west", 305, stop_after: 43)
+    _ = take_trials("east", 205, stop_after: 10)
+    reply = send_slowly("east", "OPEN ash", 200s, () => {
+      wait(55s)
+      expect answer_trials("west", 305).size == 1
+      wait(10s)
+      expect is_counted_at(write_bytes("west", "REVEAL\n", 1h).bytes().utf8_lossy(), "30.9")
+    })
+
+    expect reply == "OPENED ash"
+    expect next_drawing("east")?.number == 11
+  })
+}
+
+test "a visitor who walks away during a slow save still loses their visit" {
+  with_server(() => {
+    _ = take_trials("east", 205)
+    start_visit("north", none)
+    expect is_counted_at(send_slowly("east", "REVEAL", 200s, () => {}), "21.0")
+    wait(125s)
+    expect send("north", "NEXT") == "ERR no_visit"
+  })
+}
+
+test "a slow OPEN pauses its kiosk's two minutes, and doesn't restart them" {
+  with_server(() => {
+    _ = take_trials("kiosk", 205, stop_after: 10)
+    wait(100s)
+    expect send_slowly("kiosk", "OPEN ash", 30s, () => {}) == "OPENED ash"
+    wait(10s)
+    expect next_drawing("kiosk")?.number == 11
+    wait(15s)
+    expect send("kiosk", "NEXT") == "ERR no_visit"
+  })
+}
