@@ -1179,3 +1179,61 @@ test "a slow OPEN pauses its kiosk's two minutes, and doesn't restart them" {
     expect send("kiosk", "NEXT") == "ERR no_visit"
   })
 }
+
+type Seconds = Int where 1 <= it <= 200
+
+type Happening =
+  | thinks(Seconds)
+  | answers
+  | own_save(Seconds)    // The visitor's kiosk waits for a disk that's this slow.
+  | other_save(Seconds)  // Another kiosk does, and the visitor thinks unless they're held up too.
+
+// Returns how long the scene ran for meanwhile, which leaves out any time that it was stopped.
+fn time_slow_save(kiosk: Str, name: Str, delay: Duration) -> Duration {
+  var ran = 0s
+  set_disk_fault(:slow(delay))
+  var reply = write_bytes(kiosk, "OPEN {name}\n", 1s).bytes()
+  while reply.is_empty() {
+    ran += 1s
+    reply = write_bytes(kiosk, "", 1s).bytes()
+  }
+
+  set_disk_fault(:ok)
+  expect reply == "OPENED {name}\n"
+  ran
+}
+
+test "however saves fall, a visit is lost just when its visitor has had two minutes to answer" (
+  happenings: [Happening; 6],
+) {
+  set_time_limit(120s)
+  with_server(() => {
+    start_visit("east", none)
+
+    // Each step's time is only known to within two seconds.
+    var had = 0s, margin = 0s
+    for at, happening in happenings {
+      margin += 2s
+      match happening {
+        :thinks(seconds) => {
+          wait(1s * seconds)
+          had += 1s * seconds
+        }
+        :answers => {
+          expect answer_trials("east", 205, stop_after: 1)[0].starts_with("FEEDBACK ")
+          had = 0s
+          margin = 2s
+        }
+        :own_save(seconds) => _ = time_slow_save("east", "class-{at}", 1s * seconds)
+        :other_save(seconds) => had += time_slow_save("west", "class-{at}", 1s * seconds)
+      }
+
+      if send("east", "NEXT") == "ERR no_visit" {
+        expect had + margin >= 2m
+        return
+      }
+
+      expect had - margin < 2m
+    }
+  })
+}
