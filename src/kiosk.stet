@@ -12,23 +12,35 @@ pub type Kiosk {
   pub readonly visit: Visit? = none,
   pub readonly membership: Membership? = none,  // The group that the latest visit started in.
   pub readonly now: MonotonicTime,
-  pub readonly last_active: MonotonicTime,  // When the visit began, or got its latest answer.
+
+  // How long the visitor has had since START or their latest answer, not counting the time that the
+  // kiosk spent waiting for replies.
+  pub readonly idle: Duration = 0s,
 }
-  // No kiosk holds a visit that has gone two minutes without an answer.
-  claim @visit is none or @now - @last_active < 2m
+  // No kiosk holds a visit whose visitor has had two minutes to answer.
+  claim @visit is none or @idle < 2m
 
 pub fn Kiosk.new(now: MonotonicTime) -> Kiosk {
   claim result.visit is none
 
-  Kiosk { now, last_active: now }
+  Kiosk { now }
 }
 
-// Call this before each request.
+// Call this before each request. The time since the last reply was the visitor's.
 pub fn Kiosk.advance_to(edit self, now: MonotonicTime) {
-  claim @now == now and @last_active == old @last_active and @membership == old @membership
-  claim if now - @last_active < 2m { @visit == old @visit } else { @visit is none }
+  claim @now == now and @idle == old @idle + (now - old @now) and @membership == old @membership
+  claim if @idle < 2m { @visit == old @visit } else { @visit is none }
 
-  if now - @last_active >= patience { @abandon() }
+  idle = @idle + (now - @now)
+  if idle >= patience { @abandon() }
+  @idle = idle
+  @now = now
+}
+
+// Call this once the reply is ready. The time since the request was the server's.
+pub fn Kiosk.skip_to(edit self, now: MonotonicTime) {
+  claim identical(self, Kiosk { ..old self, now })
+
   @now = now
 }
 
@@ -36,7 +48,7 @@ pub fn Kiosk.advance_to(edit self, now: MonotonicTime) {
 pub fn Kiosk.start(edit self, seed: u64, take membership: Membership?) {
   @visit = Visit(seed)
   @membership = membership
-  @last_active = @now
+  @idle = 0s
 }
 
 pub fn Kiosk.abandon(edit self) { @visit = none }
@@ -49,7 +61,7 @@ pub fn Kiosk.trial(self) -> Trial? {
 pub fn Kiosk.answer(edit self, number: Int, place: Place) -> Feedback {
   edit current = @visit else fail Refusal.no_visit
   feedback = current.answer(number, place)
-  @last_active = @now
+  @idle = 0s
   feedback
 }
 

@@ -28,6 +28,21 @@ pub fn handle_connection(edit connection: listener.Connection) {
       and after listener.Connection.read_line(_, _) returned _ { read_clock called }
   }
 
+  // The visitor's time starts again from a reading that was taken after the last reply was ready,
+  // so however long that took, none of it is theirs.
+  claim before listener.Connection.read_line(_, _) {
+    (after respond(_, _) returned _ { Kiosk.skip_to called })
+      and after respond(_, _) failed _ { Kiosk.skip_to called }
+  }
+
+  claim before Kiosk.skip_to(_, resumed) {
+    last read_clock returned now
+      and resumed == now
+      and (after respond(_, _) returned _ { read_clock called })
+      and (after respond(_, _) failed _ { read_clock called })
+      and after listener.Connection.read_line(_, _) returned _ { respond called }
+  }
+
   // Apart from a goodbye, it sends only respond's reply, or the name of a refusal.
   claim before listener.Connection.send(_, sent) {
     sent == "BYE bad_request\n".bytes
@@ -71,6 +86,7 @@ pub fn handle_connection(edit connection: listener.Connection) {
     request = protocol.parse(line) else return connection.send("BYE bad_request\n")
     kiosk.advance_to(read_clock())
     reply = respond(edit kiosk, request) catch reason { replies.refused(reason) }
+    kiosk.skip_to(read_clock())
     connection.send("{reply}\n")
 
     // `send` holds a reply back if another request has arrived, and that one may wait for the disk.
@@ -159,12 +175,8 @@ fn respond(edit kiosk: Kiosk, request: Request) -> Text {
   claim if old kiosk.visit is none and request is not :start(_) { kiosk.visit is none }
 
   // START and an accepted answer restart the two minutes, and nothing else does.
-  claim kiosk.last_active
-    == if succeeds and request is :start(_) | :answer(_, _) {
-      old kiosk.now
-    } else {
-      old kiosk.last_active
-    }
+  claim kiosk.idle
+    == if succeeds and request is :start(_) | :answer(_, _) { 0s } else { old kiosk.idle }
 
   // Only REVEAL enters a visitor, and only with the result of the visit that the kiosk still held.
   claim before enter_gallery(measurement, membership) {
