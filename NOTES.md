@@ -23,6 +23,7 @@
 10. Being reminded to tap the longer line never changes my trials or my result.
 11. I'm reminded just at my second miss in this visit's practice, and at each later one there. Nobody
     else's misses bring me the reminder, whether they were at my kiosk before me or are at another.
+12. I never lose my visit because the server kept me waiting, and I still lose it if I walk away.
 
 ## Other rules
 - "Lower" and "higher" compare signed biases, to a tenth of a point. So a visitor who is fooled the

@@ -94,6 +94,11 @@ A refused request changes nothing. It gets `ERR no_visit`, `ERR wrong_trial` (as
 `ERR unfinished` (for an early reveal). A visit is also abandoned when its connection ends, or after
 two minutes with no answer.
 
+Those two minutes pause while the kiosk waits for a reply, as it may for an `OPEN` on a slow disk.
+Another kiosk's save doesn't pause them, since it doesn't hold this one up. But if the whole server
+stands still for over a second while a save waits, as it can when the program or its log is on a disk
+that hangs, it can't tell who was waiting, and leaves that time out for everyone.
+
 The server says `BYE` and closes the connection after a line that isn't a request or is over 256
 bytes (`bad_request`), after an hour of silence or 30 seconds on one unfinished line (`idle`), when it
 has no room (`full`) and when it's stopping (`shutdown`). The kiosk should then connect again. A
@@ -208,8 +213,8 @@ mailbox between their threads, work as documented, and they don't rule out a pan
 - Missing in practice, and being reminded, never changes a visitor's trials, result or reveal.
 
 **The gallery**
-- A visit ends at `ABANDON`, at the next accepted `START`, or after two minutes with no accepted
-  answer. No request brings an ended visit back, and a refused one leaves the visit as it was.
+- A visit ends at `ABANDON`, at the next accepted `START`, or once its visitor has had two minutes
+  with no accepted answer. No request brings an ended visit back, and a refused one leaves the visit as it was.
 - Only `REVEAL` writes to the gallery, and only for a finished visit that the kiosk still holds and
   that has a bias. So abandoned and inconclusive visits stay out. Such a reveal is always accepted,
   tries exactly one save, and ends the visit.
@@ -238,6 +243,11 @@ mailbox between their threads, work as documented, and they don't rule out a pan
   just the visitors whose bias is in its range, and the bars add up to all of the chart's visitors.
 
 **A slow disk**
+- The time from when a request is taken up until its reply is ready is never added to the visitor's
+  two minutes, and the time from then until the next request is, apart from stalls. Only `START` and an
+  accepted answer restart them.
+- A stall is a gap of over a second between two checks of the clock, while a save is marked as waiting.
+  That saves are marked, and the clock checked often enough meanwhile, is only tested.
 - The code that serves a kiosk never uses the store or a file itself. It asks for changes through the
   mailbox, and reads a snapshot of what's saved, which is renewed after each save and before its reply.
 

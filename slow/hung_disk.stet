@@ -83,7 +83,31 @@ fn check_slow_open(port: net.Port) {
   require_start(east.ask("NEXT"), "TRIAL 11 ")
 }
 
+// If the whole server is stopped while a save waits, a visitor who is waiting on it keeps their
+// visit.
+fn check_stopped_server(port: net.Port) {
+  server = start_server(port)
+  var east = connect(port)
+  send_slowly(server, edit east, "OPEN ash", 200s, () => {
+    var west = connect(port)
+    take_trials(edit west, 305)
+    pause(5s)
+    _ = Exec.signal(server, :stop, false)
+    pause(5s)
+    west.send("REVEAL")
+    pause(130s)
+    _ = Exec.signal(server, :cont, false)
+    require_counted(west.receive_to_end(), "30.9")
+  })
+
+  require_start(east.receive(), "OPENED ash")
+}
+
 fn main() {
   port = settings.port("PORT") else panic("PORT isn't set")
-  _ = tasks.all(() => check_slow_reveal(port), () => check_slow_open(port + 1))
+  _ = tasks.all(
+    () => check_slow_reveal(port),
+    () => check_slow_open(port + 1),
+    () => check_stopped_server(port + 2),
+  )
 }

@@ -11,6 +11,7 @@ import server/mailbox
 import server/saved_state
 import ./kiosk { Kiosk }
 import ./saver { close_group, enter_gallery, open_group }
+import ./stalls
 import ./state { database, save_closing, save_opening, save_visitor }
 import ./talk
 
@@ -62,7 +63,9 @@ fn main() {
   options = cli.read<Options>("illusion")
   folder: Path = options.data?.path() else "data"
   with saved_state.Store = database.open_in(folder) {
-    with saver.Changes = mailbox.new(), saver.Latest = saver.Snapshot(database.state()) {
+    with saver.Changes = mailbox.new(),
+        saver.Latest = saver.Snapshot(database.state()),
+        stalls.Stalls = stalls.Watch(Clock.monotonic()) {
       // The store and its upkeep have main's thread, and the kiosks have a second, even on one CPU.
       database.upkeep().run(() => cores.each(2, core => {
         if core == 0 { return saver.run() }

@@ -1180,6 +1180,18 @@ test "a slow OPEN pauses its kiosk's two minutes, and doesn't restart them" {
   })
 }
 
+test "a visitor who walks away loses their visit on time, while another kiosk saves" {
+  with_server(() => {
+    start_visit("north", none)
+    wait(80s)
+    expect send_slowly("east", "OPEN ash", 25s, () => {}) == "OPENED ash"
+    wait(10s)
+    expect next_drawing("north")?.number == 1
+    wait(5s)
+    expect send("north", "NEXT") == "ERR no_visit"
+  })
+}
+
 type Seconds = Int where 1 <= it <= 200
 
 type Happening =
@@ -1190,16 +1202,24 @@ type Happening =
 
 // Returns how long the scene ran for meanwhile, which leaves out any time that it was stopped.
 fn time_slow_save(kiosk: Str, name: Str, delay: Duration) -> Duration {
-  var ran = 0s
   set_disk_fault(:slow(delay))
-  var reply = write_bytes(kiosk, "OPEN {name}\n", 1s).bytes()
-  while reply.is_empty() {
-    ran += 1s
-    reply = write_bytes(kiosk, "", 1s).bytes()
-  }
+  (ran, _) = tasks.all(
+    () => {
+      var waited = 0s, reply = write_bytes(kiosk, "OPEN {name}\n", 1s).bytes()
+      while reply.is_empty() {
+        waited += 1s
+        reply = write_bytes(kiosk, "", 1s).bytes()
+      }
 
-  set_disk_fault(:ok)
-  expect reply == "OPENED {name}\n"
+      expect reply == "OPENED {name}\n"
+      waited
+    },
+    () => {
+      wait(delay - 500ms)
+      set_disk_fault(:ok)
+    },
+  )
+
   ran
 }
 

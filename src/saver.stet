@@ -8,6 +8,7 @@ import server/saved_state
 import server/store
 import ./group { Membership, Name }
 import ./refusal { Refusal }
+import ./stalls
 import ./state { database, save_closing, save_opening, save_visitor, Standing, State }
 import ./visit { Measurement }
 
@@ -97,7 +98,7 @@ fn ask_for(change: Change) -> Reply {
     or any mailbox.call<Change, Reply>(_, _, _) returned reply { identical(result, reply) }
   claim every mailbox.call<Change, Reply>(_, _, _) returned reply { identical(result, reply) }
 
-  mailbox.call(Changes, change) catch e { :failed(e) }
+  stalls.watch_during(() => mailbox.call(Changes, change) catch e { Reply.failed(e) })
 }
 
 // Whether a visitor is now in the gallery. A save that fails may still have reached the disk.

@@ -9,6 +9,7 @@ import ./refusal { Refusal }
 import ./replies
 import ./report
 import ./saver { close_group, enter_gallery, Entry, latest_saved, open_group }
+import ./stalls { read_clock }
 import ./visit { Doubt, Feedback, Place, Visit }
 
 const max_line_size = 256
@@ -30,7 +31,7 @@ pub fn handle_connection(edit connection: listener.Connection) {
 
   // The visitor's time starts again from a reading that was taken after the last reply was ready,
   // so however long that took, none of it is theirs.
-  claim before listener.Connection.read_line(_, _) {
+  claim before Kiosk.advance_to(_, _) {
     (after respond(_, _) returned _ { Kiosk.skip_to called })
       and after respond(_, _) failed _ { Kiosk.skip_to called }
   }
@@ -92,13 +93,6 @@ pub fn handle_connection(edit connection: listener.Connection) {
     // `send` holds a reply back if another request has arrived, and that one may wait for the disk.
     connection.flush()
   }
-}
-
-// The store reads the clock too, so a claim needs this name for a connection's own readings.
-fn read_clock() -> MonotonicTime {
-  claim last Clock.monotonic returned now and result == now
-
-  Clock.monotonic()
 }
 
 fn respond(edit kiosk: Kiosk, request: Request) -> Text {
