@@ -730,6 +730,48 @@ test "a kiosk's next visitor is in just the group that they start in" {
   })
 }
 
+// Picks one figure in every staircase trial, apart from every second one at that end of the range.
+// Gets the obvious pairs right, apart from the first `to_fail` checks.
+fn push_past_end(kiosk: Str, picks_tails: Bool, to_fail: Int) {
+  var at_end = 0, failed = 0
+  while next_drawing(kiosk) is some(drawing) {
+    var picked = drawing.looks_longer(0)
+    if not drawing.is_obvious() {
+      is_at_end = [drawing.top, drawing.bottom].has(if picks_tails { 1_800 } else { 600 })
+      if is_at_end { at_end += 1 }
+      gives_way = is_at_end and at_end % 2 == 0
+      picked = drawing.looks_longer(if picks_tails != gives_way { 900 } else { -500 })
+    } else if drawing.phase == "test" and failed < to_fail {
+      picked = drawing.shorter()
+      failed += 1
+    }
+
+    expect send(kiosk, "ANSWER {drawing.number} {picked}")
+      == if drawing.number <= 4 { yes } else { "FEEDBACK recorded Got it." }
+  }
+}
+
+test "a member who keeps pushing past an end of the range gets no bias, and isn't counted" {
+  with_server(() => {
+    open(["oak-5"])
+    start_visit("kiosk", "oak-5")
+    (failed, reason, why) = each(
+      (0, "unsettled", "your answers didn't settle on one length"),
+      (2, "failed_checks", "some easy pairs were missed"),
+    )
+    push_past_end("kiosk", picks_tails: each(true, false), to_fail: failed)
+
+    expect summary(send("kiosk", "REVEAL")) == [
+      "RESULT inconclusive reason={reason}",
+      "CHECKS taken=8 failed={failed}",
+      "COUNTED no",
+      "SAY We couldn't measure your illusion, as {why}. Try again!",
+      "END",
+    ]
+    expect send("kiosk", "GALLERY\nGROUPS").lines() == [empty_gallery, empty_group("oak-5"), "END"]
+  })
+}
+
 test "a member whose group was closed gets the plain reveal, even if the name is open again" {
   with_server(() => {
     open(["oak-5"])

@@ -270,3 +270,41 @@ test "two mis-taps that stay within the limit can still put the result over six 
   visit = play_staircases(1, Habit { bias: 155, mis_taps: [2, 4] }, Habit { bias: 155 })
   expect bias_of(visit) == 88
 }
+
+// ## Pushing past the ends of the range
+
+// The difference that a staircase's trial shows, or none for an obvious pair.
+fn shown(trial: Trial) -> Int? {
+  if trial.purpose is :staircase(_) { trial.pair.arrowheads - trial.pair.tails } else { none }
+}
+
+// Plays a visitor who is steady at this bias, but answers the other way the first time that each of
+// `slips` is shown. A difference that's listed twice also gets that the second time.
+fn play_slipping(seed: u64, bias: Int, slips: [Int]) -> Visit {
+  var left = copy slips
+  play(seed, trial => {
+    place = looks_longer(trial, bias)
+    at = left.find(shown(trial) else return place) else return place
+    _ = left.remove(at)
+    opposite(place)
+  })
+}
+
+test "one push past an end still gives a bias" (seed: u64) {
+  expect bias_of(play_slipping(seed, 205, [600, 760, 800])) == 213
+  expect bias_of(play_slipping(seed, 205, [-200, -360, -400])) == 209
+}
+
+test "two pushes, past one end or both, make the visit unsettled" (seed: u64) {
+  slips = each<List<Int>>(
+    [600, 760, 800, 800],
+    [-200, -360, -400, -400],
+    [600, 760, 800, -200, -360, -400],
+  )
+  expect play_slipping(seed, 205, slips).outcome() == :inconclusive(:unsettled)
+}
+
+test "a steady visitor just inside the range is measured" (seed: u64) {
+  expect bias_of(play(seed, trial => looks_longer(trial, 799))) == 790
+  expect bias_of(play(seed, trial => looks_longer(trial, -395))) == -390
+}
