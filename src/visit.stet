@@ -247,17 +247,20 @@ pub fn Visit.outcome(self) -> Outcome? {
   claim result is none or @responses.count(response => response.trial.purpose is :check(_)) == 8
 
   spec is_careless = @responses.count(response => picked_shorter_in_check(response)) >= 2
+  spec is_out_of_range = @responses.count(response => points_out_of_range(response)) >= 2
 
   claim if result is some(outcome) {
     match outcome {
       :inconclusive(:failed_checks) => is_careless
-      :inconclusive(:unsettled) =>
-        not is_careless and (@rising.reversals.size < 6 or @falling.reversals.size < 6)
+      :inconclusive(:unsettled) => not is_careless
+        and (is_out_of_range or @rising.reversals.size < 6 or @falling.reversals.size < 6)
       :inconclusive(:inconsistent) => not is_careless
+        and not is_out_of_range
         and @rising.estimate() is some(one)
         and @falling.estimate() is some(other)
         and (one - other).abs() > 120
       :measured(measurement) => not is_careless
+        and not is_out_of_range
         and @rising.estimate() is some(one)
         and @falling.estimate() is some(other)
         and (one - other).abs() <= 120
@@ -268,6 +271,14 @@ pub fn Visit.outcome(self) -> Outcome? {
   // A steady visitor is never given a bias that's more than 2 points from their real one.
   claim every bias: Bias {
     if @is_steady_at(bias) and result is some(:measured(found)) { (found.bias - bias).abs() <= 20 }
+  }
+
+  // A steady visitor from -39.9% to +79.9% never pushes past an end, so that can't cost them a
+  // bias.
+  claim every bias in -399..=799 {
+    if @is_steady_at(bias) {
+      @responses.count(response => points_out_of_range(response)) == 0
+    }
   }
 
   // A steady visitor is never called inconsistent, even if their bias is out of range.
@@ -299,5 +310,14 @@ spec fn picked_shorter_in_check(response: Response) -> Bool {
   response.trial.purpose is :check(_) and match response.looked_longer {
     :arrowheads => pair.arrowheads < pair.tails
     :tails => pair.tails < pair.arrowheads
+  }
+}
+
+// Whether the answer says that the lines would look equal only beyond +80% or -40%.
+spec fn points_out_of_range(response: Response) -> Bool {
+  pair = response.trial.pair
+  response.trial.purpose is :staircase(_) and match response.looked_longer {
+    :tails => pair.arrowheads - pair.tails == 800
+    :arrowheads => pair.arrowheads - pair.tails == -400
   }
 }

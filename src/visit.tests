@@ -308,3 +308,25 @@ test "a steady visitor just inside the range is measured" (seed: u64) {
   expect bias_of(play(seed, trial => looks_longer(trial, 799))) == 790
   expect bias_of(play(seed, trial => looks_longer(trial, -395))) == -390
 }
+
+// Of a thousand visitors at this bias, how many are given one. Their sight varies by 10% of the
+// line, and they mis-tap once in twelve on the staircases.
+fn measured_per_thousand(bias: Int) -> Int {
+  var rng = random.new(7), measured = 0
+  for seed in 0..1_000 {
+    visit = play(u64(seed), trial => {
+      if shown(trial) is none { return looks_longer(trial, 0) }
+      noise = (100.0 * rng.normal()).to_int() else panic("the noise is finite")
+      place = looks_longer(trial, bias + noise)
+      if rng.chance(1.0 / 12.0) { opposite(place) } else { place }
+    })
+
+    if bias_of(visit) is not none { measured += 1 }
+  }
+
+  measured
+}
+
+test "few very unsteady visitors get a bias, if theirs is ten points or more out of range" {
+  expect measured_per_thousand(each(-900, -600, -500, 900, 1_000, 1_300)) < 10
+}
