@@ -24,6 +24,8 @@
 11. I'm reminded just at my second miss in this visit's practice, and at each later one there. Nobody
     else's misses bring me the reminder, whether they were at my kiosk before me or are at another.
 12. I never lose my visit because the server kept me waiting, and I still lose it if I walk away.
+13. If I push past the ends of the range twice, I'm given no bias, and neither the gallery nor my group
+    counts me. That never costs me my result if I answer steadily at a bias from -39.9% to +79.9%.
 
 ## Other rules
 - "Lower" and "higher" compare signed biases, to a tenth of a point. So a visitor who is fooled the
@@ -43,4 +45,5 @@
 - Someone who plays twice counts as two visitors.
 - There's no sign-in, so the museum keeps the port on the kiosks' own network. Anyone who can reach it
   can add made-up visitors, which no request removes, close any group, or take every connection.
-- Visitors who were counted before there was a 12-point limit stay in the gallery.
+- Visitors who were counted before there was a 12-point limit, or a rule about pushes, stay
+  in the gallery.

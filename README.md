@@ -24,16 +24,24 @@ with arrowheads has to be for the two to look equal, as a percentage of the line
   Failing two makes the result inconclusive.
 - **The trials end** after 44, or as soon after that as both staircases have reversed six times. If
   they haven't by trial 60, the result is inconclusive.
+- **Two pushes past an end** make the result inconclusive. An answer pushes past an end if it picks
+  the tails on a staircase trial at +80.0%, or the arrowheads on one at -40.0%. They're counted over
+  both staircases and both ends, and don't change the trials or when they end.
 - **The bias** is the mean of the two staircases' estimates. An estimate is the mean of the
   staircase's reversals, leaving out the first two.
 - **The estimates have to agree.** If they're more than 12.0 points apart, once each is rounded to a
   tenth, the result is inconclusive, and there are no extra trials.
 
-That limit stops some honest visitors, and lets a few guessers through. Of simulated visitors who
+The 12-point limit stops some honest visitors, and lets a few guessers through. Of simulated visitors who
 would otherwise get a bias, it stops:
 - about 95 in 100 who guess on all but the obvious pairs
 - fewer than 1 in 100 whose sight varies by 5% of the line, and who mis-tap once in fifty
 - nearly 1 in 5 whose sight varies by 10%, and who mis-tap once in twelve
+
+The rule about pushes is for visitors whose bias is out of range, and a few of them still get a bias
+and are counted. Of simulated visitors whose sight varies by 10%, and who mis-tap once in twelve on the
+staircases, that's 2 or 3 in 100 at 5 points out, and fewer than 1 in 100 at 10 points or more. It also
+stops some who are just in range: half of them get a bias at -35% or +75%, and three in four at +20%.
 
 ## The protocol
 A kiosk keeps a connection open, and has one visitor at a time. Requests and replies are lines.
@@ -87,8 +95,8 @@ to its screen. Here's a visit, whose order of trials is different each time:
 - `COUNTED` says whether the visitor is now in the gallery. If the disk fails, they still get their
   reveal, and it's `no` or `unknown`.
 - An inconclusive reveal begins `RESULT inconclusive reason=…`, with the first of these that applies:
-  `failed_checks`, `unsettled` (too few reversals) or `inconsistent` (estimates too far apart). It
-  has no `MATCH` or `EARLIER`, and isn't counted.
+  `failed_checks`, `unsettled` (too few reversals, or two pushes past an end) or `inconsistent`
+  (estimates too far apart). It has no `MATCH` or `EARLIER`, and isn't counted.
 
 A refused request changes nothing. It gets `ERR no_visit`, `ERR wrong_trial` (as for a second tap) or
 `ERR unfinished` (for an early reveal). A visit is also abandoned when its connection ends, or after
@@ -199,13 +207,14 @@ mailbox between their threads, work as documented, and they don't rule out a pan
 - A staircase moves against the line that looked longer, by steps that halve at its first three
   reversals and never grow.
 - A finished visit with two or more failed checks is inconclusive for that reason, whatever its
-  staircases did. One with fewer is `unsettled` unless both staircases have reversed six times. If
-  they have, it gets the bias that's described above just when their estimates are within 12.0
-  points, and is otherwise `inconsistent`.
+  staircases did. One with fewer is `unsettled` just when it has two or more pushes past an end, or a
+  staircase hasn't reversed six times. Any other gets the bias that's described above just when its
+  estimates are within 12.0 points, and is otherwise `inconsistent`.
 - A steady visitor, who always picks the line that their bias makes look longer, is never given a
   result more than 2 points from that bias, if it's between -40% and +80%. If they're steady on
   just one staircase, whatever they do on the other, they're never given one more than 8 points out.
-- A visitor who is steady on both staircases, at any one bias, is never `inconsistent`.
+- A visitor who is steady on both staircases, at any one bias, is never `inconsistent`. If it's from
+  -39.9% to +79.9%, they never push past an end.
 
 **The reminder**
 - An answer gets the reminder just when it's accepted, picks the shorter line in practice, and follows
@@ -265,7 +274,8 @@ mailbox between their threads, work as documented, and they don't rule out a pan
   are measured to within 4 points, and fewer than one in twenty who tap at random get a result. One
   mis-tap keeps a bias from 0% to 40% within about 2 points, but two can still put it over 6 points
   out. All are simulated, and no real visitors have tried it.
-- How many guessers and honest visitors the 12-point limit stops.
+- How many guessers and honest visitors the 12-point limit stops, and how many near or beyond the ends
+  of the range get a bias.
 - That kiosks can finish at the same time, that a counted visitor survives a crash or a power
   failure, and whether a failed save says `no` or `unknown`.
 - That groups survive those too, that no crash parts a member's two counts, and whether a failed

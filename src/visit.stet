@@ -1,5 +1,5 @@
 // One visitor's way through the trials. Nothing here waits or saves anything.
-import ./lengths { Bias, Difference, Figure, reference_length }
+import ./lengths { Bias, Difference, Figure, max_difference, min_difference, reference_length }
 import ./plan { min_trials, Purpose, Slot, Track }
 import ./refusal { Refusal }
 import ./staircase { Staircase }
@@ -9,6 +9,9 @@ const obviously_long = 1_800
 const obviously_short = 600
 
 const max_failed_checks = 1
+
+// One push past an end of the range may be a slip. More say that the visitor's bias is beyond it.
+const max_pushes = 1
 
 // The two staircases' estimates may be 12 points apart, and no more.
 const max_disagreement = 120
@@ -223,7 +226,7 @@ pub type Measurement { pub readonly bias: Bias }
 
 pub type Doubt =
   | failed_checks  // The visitor picked the obviously shorter line too often.
-  | unsettled      // A staircase didn't reverse often enough to give an estimate.
+  | unsettled      // A staircase didn't reverse often enough, or the bias seems out of range.
   | inconsistent   // The staircases' estimates are too far apart.
 
 pub type Outcome = measured(Measurement) | inconclusive(Doubt)
@@ -237,6 +240,12 @@ pub fn Visit.checks_failed(self) -> Int { @responses.count(response => response.
 fn Response.fails_check(self) -> Bool {
   @trial.purpose is :check(_)
     and @trial.pair.length(@looked_longer) < @trial.pair.length(@looked_longer.other())
+}
+
+// Whether the answer asks for a difference beyond the range, which its staircase can't show.
+fn Response.pushes_past_end(self) -> Bool {
+  end = if @looked_longer is :tails { max_difference } else { min_difference }
+  @trial.purpose is :staircase(_) and @trial.pair.arrowheads - @trial.pair.tails == end
 }
 
 // This is none until the last trial has been answered.
@@ -297,6 +306,9 @@ pub fn Visit.outcome(self) -> Outcome? {
 
   if @trial() is not none { return none }
   if @checks_failed() > max_failed_checks { return :inconclusive(:failed_checks) }
+
+  pushes = @responses.count(response => response.pushes_past_end())
+  if pushes > max_pushes { return :inconclusive(:unsettled) }
 
   rising = @rising.estimate() else return :inconclusive(:unsettled)
   falling = @falling.estimate() else return :inconclusive(:unsettled)

@@ -330,3 +330,10 @@ fn measured_per_thousand(bias: Int) -> Int {
 test "few very unsteady visitors get a bias, if theirs is ten points or more out of range" {
   expect measured_per_thousand(each(-900, -600, -500, 900, 1_000, 1_300)) < 10
 }
+
+// This records what the rule misses and what it costs, as README.md gives them.
+test "near an end, a few just outside the range get a bias, and many just inside it don't" {
+  expect 15 <= measured_per_thousand(each(-450, 850)) <= 35
+  expect 470 <= measured_per_thousand(each(-350, 750)) <= 530
+  expect 720 <= measured_per_thousand(200) <= 790
+}
