@@ -8,7 +8,7 @@ the Müller-Lyer illusion fools each visitor.
 
 The gallery's statistics are saved in the `--data` folder. They're only a count of visitors for each
 bias, in the whole gallery and in each open group. There's no sign-in or encryption, so listen only
-on the kiosks' own network.
+on the kiosks' own network. [Backing up](#backing-up) says how to copy the data safely.
 
 ## How it measures
 Each trial shows two lines, one above the other. One has arrowheads, `<--->`, and the other has
@@ -177,6 +177,32 @@ Here's a class's visit, in which the third pupil's reveal is shown:
 
 A gallery that was saved before there were groups opens as it was. Once a group has been opened, a
 build from before groups refuses the data.
+
+## Backing up
+**The server can't always tell a partial copy of its data from a whole one.** After a kill, a crash or a
+power failure, data with its end cut off looks like a save that the crash interrupted. So the server
+starts on it, with fewer visitors and older groups, and may give no warning. The same goes for a copy
+that was taken while it ran. After a clean stop it refuses that cut with exit code 4, but only if the
+copy has the small file `state.end`. So check each copy, and don't trust one just because it starts.
+
+To back up, at a time when nobody is at a kiosk:
+1. Send `GALLERY` and `GROUPS`, and keep their replies with the backup. If the server had crashed or
+   been killed, start it again first.
+2. Stop it with Ctrl-C or SIGTERM, and never `kill -9`. Wait for it to exit with code 0.
+3. Copy the whole folder to a new one on another disk, and compare the two. Keep the last good backup
+   until this has printed `copied`, and then start the server again.
+
+       cp -Rp data BACKUP && sync && diff -r data BACKUP && echo copied
+
+To restore, which loses whatever was saved after the backup:
+1. Stop the server, and move its folder aside. Never copy over it, or mix files from two copies.
+2. Copy the backup into its place, and compare the two. Don't run the server on the backup itself.
+
+       cp -Rp BACKUP data && sync && diff -r BACKUP data && echo copied
+
+3. Start the server with `DATA_THERE=1` in its environment, so that it refuses an empty or missing
+   folder. Otherwise it would begin a new gallery there.
+4. Before any visitor plays, check that `GALLERY` and `GROUPS` give the replies that you kept.
 
 ## What's proved
 The proofs start from a parsed request, and most stop before the reply is turned into text. So a
