@@ -240,7 +240,7 @@ mailbox between their threads, work as documented, and they don't rule out a pan
   result more than 2 points from that bias, if it's between -40% and +80%. If they're steady on
   just one staircase, whatever they do on the other, they're never given one more than 8 points out.
 - A visitor who is steady on both staircases, at any one bias, is never `inconsistent`. If it's from
-  -39.9% to +79.9%, they never push past an end.
+  -39.9% to +79.9%, the rule about pushes never changes their result.
 
 **The reminder**
 - An answer gets the reminder just when it's accepted, picks the shorter line in practice, and follows

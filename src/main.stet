@@ -32,6 +32,9 @@ claim never uses save_visitor except [saver.make_changes]
 claim never uses save_opening except [saver.make_changes]
 claim never uses save_closing except [saver.make_changes]
 
+// What the kiosks read only ever comes from the store.
+claim never uses saver.Latest.set except [saver.publish]
+
 // Between requests, nothing can start, answer or finish a visit, or open or close a group.
 claim never uses open_group except [talk.respond]
 claim never uses close_group except [talk.respond]

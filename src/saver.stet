@@ -22,9 +22,17 @@ pub type Snapshot { saved: Frozen<State> }
 
 pub fn Snapshot.new(take saved: Frozen<State>) -> Snapshot { Snapshot { saved } }
 
-fn Snapshot.get(self) -> Frozen<State> { @saved }
+fn Snapshot.get(self) -> Frozen<State> {
+  claim identical(result, @saved)
 
-fn Snapshot.set(edit self, take saved: Frozen<State>) { @saved = saved }
+  @saved
+}
+
+fn Snapshot.set(edit self, take saved: Frozen<State>) {
+  claim identical(@saved, old saved)
+
+  @saved = saved
+}
 
 // ## On the store's thread
 
@@ -36,7 +44,8 @@ pub fn run() {
   })
 }
 
-fn publish() {
+pub fn publish() {
+  claim Latest.set called
   claim before Latest.set(published) {
     last saved_state.Database<State>.state(_) returned saved and identical(published, saved)
   }
@@ -88,7 +97,11 @@ fn make(change: Change) -> Reply {
 // ## On the kiosks' thread
 
 // What has been synced to disk. This never waits.
-pub fn latest_saved() -> Frozen<State> { Latest.get() }
+pub fn latest_saved() -> Frozen<State> {
+  claim last Latest.get returned saved and identical(result, saved)
+
+  Latest.get()
+}
 
 // Waits for the disk, however slow it is, unless the server is stopping.
 fn ask_for(change: Change) -> Reply {

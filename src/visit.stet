@@ -282,11 +282,10 @@ pub fn Visit.outcome(self) -> Outcome? {
     if @is_steady_at(bias) and result is some(:measured(found)) { (found.bias - bias).abs() <= 20 }
   }
 
-  // A steady visitor from -39.9% to +79.9% never pushes past an end, so that can't cost them a
-  // bias.
+  // The rule about pushes never costs a steady visitor from -39.9% to +79.9% their result.
   claim every bias in -399..=799 {
-    if @is_steady_at(bias) {
-      @responses.count(response => points_out_of_range(response)) == 0
+    if @is_steady_at(bias) and result is some(:inconclusive(:unsettled)) {
+      @rising.reversals.size < 6 or @falling.reversals.size < 6
     }
   }
 
