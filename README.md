@@ -100,12 +100,7 @@ to its screen. Here's a visit, whose order of trials is different each time:
 
 A refused request changes nothing. It gets `ERR no_visit`, `ERR wrong_trial` (as for a second tap) or
 `ERR unfinished` (for an early reveal). A visit is also abandoned when its connection ends, or after
-two minutes with no answer.
-
-Those two minutes pause while the kiosk waits for a reply, as it may for an `OPEN` on a slow disk.
-Another kiosk's save doesn't pause them, since it doesn't hold this one up. But if the whole server
-stands still for over a second while a save waits, as it can when the program or its log is on a disk
-that hangs, it can't tell who was waiting, and leaves that time out for everyone.
+two minutes with no answer, not counting any time that the server kept its kiosk waiting.
 
 The server says `BYE` and closes the connection after a line that isn't a request or is over 256
 bytes (`bad_request`), after an hour of silence or 30 seconds on one unfinished line (`idle`), when it
@@ -178,6 +173,16 @@ Here's a class's visit, in which the third pupil's reveal is shown:
 A gallery that was saved before there were groups opens as it was. Once a group has been opened, a
 build from before groups refuses the data.
 
+## A slow disk
+`OPEN`, `CLOSE` and a `REVEAL` with a bias wait for the disk, however slow it is. The store has its own
+thread, so other kiosks get their replies at once meanwhile, unless they're saving too. If every sync
+takes over a minute, a save may keep waiting until the disk recovers.
+
+A visitor's two minutes pause while their kiosk waits for a reply. Another kiosk's save doesn't pause
+them, since it doesn't hold this one up. But a disk that hangs can stop the whole server, if the program
+or its log is on that disk too. Then the server can't tell who was waiting. So if it stands still for
+over a second while a save waits, it leaves that time out for everyone.
+
 ## Backing up
 **The server can't always tell a partial copy of its data from a whole one.** After a kill, a crash or a
 power failure, data with its end cut off looks like a save that the crash interrupted. So the server
@@ -249,12 +254,13 @@ mailbox between their threads, work as documented, and they don't rule out a pan
 
 **The gallery**
 - A visit ends at `ABANDON`, at the next accepted `START`, or once its visitor has had two minutes
-  with no accepted answer. No request brings an ended visit back, and a refused one leaves the visit as it was.
+  with no accepted answer. No request brings an ended visit back, and a refused one leaves the visit
+  as it was.
 - Only `REVEAL` writes to the gallery, and only for a finished visit that the kiosk still holds and
   that has a bias. So abandoned and inconclusive visits stay out. Such a reveal is always accepted,
-  tries exactly one save, and ends the visit.
+  asks for exactly one save, and ends the visit.
 - That save adds one visitor at the measured bias, and changes no other count in the gallery. The
-  visitor is marked as counted just when it succeeds.
+  visitor is marked as counted just when the store's reply says that it succeeded.
 - `lower`, `same` and `higher` count the visitors saved before this one whose bias is below, equal to
   and above theirs, and the median is those visitors' median. If the save fails, they're from the
   gallery as it was when the reveal began.
@@ -272,12 +278,12 @@ mailbox between their threads, work as documented, and they don't rule out a pan
 - Only `OPEN` opens a group and only `CLOSE` closes one, and it's the group that they name. Neither
   changes the gallery, another group or the kiosk's visit.
 - Unless the store fails, `OPEN` makes a group just when the name is free and fewer than 100 are open,
-  and `CLOSE` removes one just when it's open. Each is marked as saved just when its one save succeeds.
-  That the kiosk otherwise gets the right `ERR` is only tested.
+  and `CLOSE` removes one just when it's open. Each is marked as saved just when the store's reply says
+  that its one save succeeded. That the kiosk otherwise gets the right `ERR` is only tested.
 - A chart's first line and its bars come from one reading of what's saved. Each of the 24 bars counts
   just the visitors whose bias is in its range, and the bars add up to all of the chart's visitors.
 
-**A slow disk**
+**Waiting for the server**
 - The time from when a request is taken up until its reply is ready is never added to the visitor's
   two minutes, and the time from then until the next request is, apart from stalls. Only `START` and an
   accepted answer restart them.

@@ -1,7 +1,8 @@
 // A check of the built server while one save hangs for minutes. It takes about four, so the gate
-// doesn't run it. It needs strace, and leaves its data in the folder that it's run from:
+// doesn't run it. It needs strace, three ports, and an empty folder to leave its data in:
 //
-//     PROGRAM=tmp/main PORT=7000 stet run slow/hung_disk.stet
+//     stet build && top=$PWD && cd "$(mktemp -d)"
+//     PROGRAM=$top/tmp/main PORT=7000 stet run $top/slow/hung_disk.stet
 import exec
 import net
 import settings
