@@ -7,8 +7,11 @@ the Müller-Lyer illusion fools each visitor.
     tmp/main --listen 127.0.0.1:7000 --data data
 
 The gallery's statistics are saved in the `--data` folder. They're only a count of visitors for each
-bias, in the whole gallery and in each open group. There's no sign-in or encryption, so listen only
-on the kiosks' own network. [Backing up](#backing-up) says how to copy the data safely.
+bias, in the whole gallery and in each open group. [Backing up](#backing-up) says how to copy the
+data safely.
+
+There's no sign-in or encryption, so listen only on the kiosks' own network. Anyone who can reach the
+port can add made-up visitors, which no request removes, close any group, or take every connection.
 
 ## How it measures
 Each trial shows two lines, one above the other. One has arrowheads, `<--->`, and the other has
