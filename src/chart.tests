@@ -1,8 +1,8 @@
+import ./gallery { gallery_of }
+
 // The bars that aren't empty, in a chart of one visitor.
 fn bars_holding(bias: Bias) -> List<Bar> {
-  var gallery = Gallery.new()
-  gallery.set_count(bias, 1)
-  bars(gallery).filter(bar => bar.visitors != 0)
+  bars(gallery_of([bias])).filter(bar => bar.visitors != 0)
 }
 
 test "a bar runs from its own start to just below the next, and the last also has 80.0" {
@@ -23,13 +23,8 @@ test "a bar runs from its own start to just below the next, and the last also ha
 }
 
 test "a chart has 24 bars, which count the biases that round down to them" (biases: List<Bias>) {
-  var gallery = Gallery.new()
-  for bias in biases {
-    gallery.set_count(bias, biases.count(other => other == bias))
-  }
-
   starts = biases.map(bias => min(bias.floor_div(50) * 50, 750))
-  expect bars(gallery) == List.filled_by(24, at => {
+  expect bars(gallery_of(biases)) == List.filled_by(24, at => {
     from = -400 + 50 * at
     Bar { from, visitors: starts.count(start => start == from) }
   })

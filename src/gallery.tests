@@ -1,4 +1,4 @@
-fn gallery_of(biases: [Bias]) -> Gallery {
+pub fn gallery_of(biases: [Bias]) -> Gallery {
   var gallery = Gallery.new()
   for bias in biases {
     gallery.set_count(bias, biases.count(other => other == bias))

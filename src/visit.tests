@@ -1,6 +1,9 @@
 import random
 import ./plan { Track }
-import ./visitors { looks_longer, opposite, play }
+import ./visitors {
+  guess_top, Habit, looks_longer, opposite, play, play_attentively, play_carelessly, play_slipping,
+  play_staircases, unsteady, very_unsteady,
+}
 
 test "only practice says whether an answer was right" (seed: u64) {
   is_careful = each(true, false)
@@ -47,13 +50,13 @@ test "a visitor whose staircases never settle is let go after 60 trials" (seed: 
 
 test "the staircases start on opposite sides, and each follows its own answers" (seed: u64) {
   visit = play(seed, trial => looks_longer(trial, 205))
-  shown = Track.all.map(
+  lengths = Track.all.map(
     track => visit.responses
       .filter(response => response.trial.purpose == :staircase(track))
       .map(response => response.trial.pair.arrowheads)
   )
-  expect shown[0][..6] == [800, 960, 1120, 1280, 1200, 1240]
-  expect shown[1][..6] == [1600, 1440, 1280, 1120, 1200, 1280]
+  expect lengths[0][..6] == [800, 960, 1120, 1280, 1200, 1240]
+  expect lengths[1][..6] == [1600, 1440, 1280, 1120, 1200, 1280]
 }
 
 // ## The result
@@ -80,28 +83,11 @@ test "a steady visitor is measured to within two points, whatever their bias" {
   }
 }
 
-// Plays a visitor whose sight varies from trial to trial, with `spread` as its standard deviation.
-fn play_unsteadily(
-  seed: u64,
-  edit rng: random.Rng,
-  bias: Int,
-  spread: F64,
-  mis_tap_rate: F64,
-) -> Visit {
-  play(seed, trial => {
-    noise = (spread * rng.normal()).to_int() else panic("the noise is finite")
-    place = looks_longer(trial, bias + noise)
-    if rng.chance(mis_tap_rate) { opposite(place) } else { place }
-  })
-}
-
 test "nine in ten unsteady visitors are measured to within four points, and none are favored" {
   var rng = random.new(7), errors = List<Int>()
   for seed in 0..1_000 {
     bias = rng.between(0, 400)
-
-    // What they see varies by about 5% of the line, and one tap in fifty is a slip.
-    visit = play_unsteadily(u64(seed), edit rng, bias, spread: 50.0, mis_tap_rate: 0.02)
+    visit = play(u64(seed), trial => unsteady.pick(edit rng, trial, bias))
     if bias_of(visit) is some(found) { errors.push(found - bias) }
   }
 
@@ -130,13 +116,7 @@ test "practice answers don't change the result" (seed: u64, practice: [Place; 4]
 
 test "one failed check is forgiven, and two aren't" (seed: u64) {
   to_fail = each(0..=8)
-  var failed = 0
-  visit = play(seed, trial => {
-    if trial.purpose is not :check(_) or failed == to_fail { return looks_longer(trial, 205) }
-    failed += 1
-    opposite(looks_longer(trial, 205))
-  })
-
+  visit = play_carelessly(seed, to_fail, drawing => drawing.looks_longer(205))
   expect visit.checks_taken() == 8 and visit.checks_failed() == to_fail
   if to_fail <= 1 {
     expect bias_of(visit) == 210
@@ -171,21 +151,6 @@ test "a bias beyond the staircases' range is inconclusive, and isn't reported as
 
 // ## Staircases that disagree
 
-// How a visitor answers one staircase. `mis_taps` counts that staircase's own trials, from 1.
-data Habit { bias: Int, mis_taps: List<Int> = [] }
-
-// Plays a visit in which every obvious pair is answered correctly.
-fn play_staircases(seed: u64, rising: Habit, falling: Habit) -> Visit {
-  var shown = [0, 0]
-  play(seed, trial => {
-    :staircase(track) = trial.purpose else return looks_longer(trial, 0)
-    habit = if track is :rising { rising } else { falling }
-    shown[Int(track)] += 1
-    place = looks_longer(trial, habit.bias)
-    if habit.mis_taps.has(shown[Int(track)]) { opposite(place) } else { place }
-  })
-}
-
 test "staircases that agree give the mean of their estimates" (seed: u64) {
   visit = play_staircases(seed, Habit { bias: 205 }, Habit { bias: 205 })
   expect visit.rising.estimate() == 212 and visit.falling.estimate() == 208
@@ -215,14 +180,7 @@ test "estimates that are 12.1 points apart, either way, are inconsistent" (seed:
 
 test "tapping the top line on the staircases is inconsistent, unless two checks fail" (seed: u64) {
   to_fail = each(0..=8)
-  var failed = 0
-  visit = play(seed, trial => {
-    if trial.purpose is :staircase(_) { return :top }
-    if trial.purpose is :practice(_) or failed == to_fail { return looks_longer(trial, 0) }
-    failed += 1
-    opposite(looks_longer(trial, 0))
-  })
-
+  visit = play_carelessly(seed, to_fail, guess_top)
   expect visit.answered == 44 and visit.checks_failed() == to_fail
   expect visit.outcome() == :inconclusive(if to_fail <= 1 { :inconsistent } else { :failed_checks })
 }
@@ -247,20 +205,19 @@ fn inconsistent_per_thousand(play_one: fn(u64) -> Visit) -> Int {
 
 test "the limit stops about 95 in 100 who guess on all but the obvious pairs" {
   var rng = random.new(7)
-  stopped = inconsistent_per_thousand(seed => play(seed, trial => {
-    if trial.purpose is not :staircase(_) { return looks_longer(trial, 0) }
-    if rng.chance(0.5) { :top } else { :bottom }
-  }))
+  stopped = inconsistent_per_thousand(seed => {
+    play_attentively(seed, _ => if rng.chance(0.5) { :top } else { :bottom })
+  })
 
   expect 935 <= stopped <= 965
 }
 
 test "the limit stops under 1 in 100 unsteady visitors, and about 1 in 5 very unsteady ones" {
-  (spread, mis_tap_rate, low, high) = each((50.0, 0.02, 1, 9), (100.0, 1.0 / 12.0, 175, 225))
+  (visitor, low, high) = each((unsteady, 1, 9), (very_unsteady, 175, 225))
   var rng = random.new(7)
   stopped = inconsistent_per_thousand(seed => {
     bias = rng.between(0, 400)
-    play_unsteadily(seed, edit rng, bias, spread, mis_tap_rate)
+    play(seed, trial => visitor.pick(edit rng, trial, bias))
   })
 
   expect low <= stopped <= high
@@ -272,23 +229,6 @@ test "two mis-taps that stay within the limit can still put the result over six 
 }
 
 // ## Pushing past the ends of the range
-
-// The difference that a staircase's trial shows, or none for an obvious pair.
-fn shown(trial: Trial) -> Int? {
-  if trial.purpose is :staircase(_) { trial.pair.arrowheads - trial.pair.tails } else { none }
-}
-
-// Plays a visitor who is steady at this bias, but answers the other way the first time that each of
-// `slips` is shown. A difference that's listed twice also gets that the second time.
-fn play_slipping(seed: u64, bias: Int, slips: [Int]) -> Visit {
-  var left = copy slips
-  play(seed, trial => {
-    place = looks_longer(trial, bias)
-    at = left.find(shown(trial) else return place) else return place
-    _ = left.remove(at)
-    opposite(place)
-  })
-}
 
 test "one push past an end still gives a bias" (seed: u64) {
   expect bias_of(play_slipping(seed, 205, [600, 760, 800])) == 213
@@ -309,18 +249,12 @@ test "a steady visitor just inside the range is measured" (seed: u64) {
   expect bias_of(play(seed, trial => looks_longer(trial, -395))) == -390
 }
 
-// Of a thousand visitors at this bias, how many are given one. Their sight varies by 10% of the
-// line, and they mis-tap once in twelve on the staircases.
+// Of a thousand visitors at this bias, who are very unsteady on the staircases, how many are given
+// one.
 fn measured_per_thousand(bias: Int) -> Int {
   var rng = random.new(7), measured = 0
   for seed in 0..1_000 {
-    visit = play(u64(seed), trial => {
-      if shown(trial) is none { return looks_longer(trial, 0) }
-      noise = (100.0 * rng.normal()).to_int() else panic("the noise is finite")
-      place = looks_longer(trial, bias + noise)
-      if rng.chance(1.0 / 12.0) { opposite(place) } else { place }
-    })
-
+    visit = play_attentively(u64(seed), trial => very_unsteady.pick(edit rng, trial, bias))
     if bias_of(visit) is not none { measured += 1 }
   }
 
