@@ -3,24 +3,16 @@ import tasks
 import server/scenarios {
   checkpoint, close, kill, power_loss, send_sigterm, set_disk_fault, start, wait, write_bytes,
 }
-import ./visit { Visit }
-import ./visitors { looks_longer, opposite }
+import ./lengths { Figure }
+import ./scenes/client {
+  about_group, answer_carelessly, answer_each, answer_trials, chart_of, empty_gallery, empty_group,
+  got_it, lines_of, next_drawing, not_quite, open, play_visit, receive, reminder, restart, send,
+  send_at_once, start_visit, summary, take_trials, with_server, yes,
+}
+import ./visit { Place }
+import ./visitors { guess_top, Habit, play_staircases, Pusher }
 
 with scenarios
-
-const empty_gallery = "GALLERY visitors=0 median=none"
-
-fn with_server(scenario: fn()) {
-  scenarios.run(main, settings: ["--listen", "127.0.0.1:8090"], scenario)
-}
-
-// Sends a request on the named kiosk's connection, which stays open. Returns the reply, which is
-// empty if there wasn't one.
-fn send(kiosk: Str, request: Str) -> Text {
-  write_bytes(kiosk, "{request}\n", 10s).bytes().utf8_lossy().trim_end()
-}
-
-fn receive(kiosk: Str) -> Text { write_bytes(kiosk, "", 1s).bytes().utf8_lossy().trim_end() }
 
 test "a new gallery is empty" {
   with_server(() => {
@@ -83,62 +75,12 @@ test "a shutdown doesn't wait for an idle kiosk" {
 
 // ## Trials
 
-// A trial as a kiosk reads it.
-data Drawing { number: Int, phase: Text, is_tails_on_top: Bool, top: Int, bottom: Int }
-
-fn next_drawing(kiosk: Str) -> Drawing? {
-  reply = send(kiosk, "NEXT")
-  if reply == "DONE" { return none }
-
-  ["TRIAL", number, phase, top, bottom] = reply.words().list() else panic("not a trial: {reply}")
-  is_tails_on_top = top.starts_with("top=tails:")
-  expect is_tails_on_top or top.starts_with("top=arrowheads:")
-  expect bottom.starts_with(if is_tails_on_top { "bottom=arrowheads:" } else { "bottom=tails:" })
-  Drawing {
-    number: last_number(number),
-    phase,
-    is_tails_on_top,
-    top: last_number(top),
-    bottom: last_number(bottom),
-  }
-}
-
-fn last_number(word: Str) -> Int { word.split(':').last()?.to_int() else panic("no number") }
-
-fn Drawing.is_obvious(self) -> Bool { (@top - @bottom).abs() == 1_200 }
-
-fn Drawing.looks_longer(self, bias: Int) -> Str {
-  top_gain = if @is_tails_on_top { bias } else { -bias }
-  if @top + top_gain > @bottom { "top" } else { "bottom" }
-}
-
-// Starts a visit and answers its trials, as someone with this bias would. Returns the feedback.
-fn take_trials(kiosk: Str, bias: Int, stop_after: Int = 60, group: Str? = none) -> List<Text> {
-  start_visit(kiosk, group)
-  answer_trials(kiosk, bias, stop_after)
-}
-
-fn start_visit(kiosk: Str, group: Str?) {
-  request: Text = if group is some(name) { "START {name}" } else { "START" }
-  expect send(kiosk, request) == "STARTED practice=4 min_trials=44 max_trials=60"
-}
-
-fn answer_trials(kiosk: Str, bias: Int, stop_after: Int = 60) -> List<Text> {
-  var feedback = List<Text>()
-  while feedback.size < stop_after and next_drawing(kiosk) is some(drawing) {
-    expect drawing.phase == if drawing.number <= 4 { "practice" } else { "test" }
-    feedback.push(send(kiosk, "ANSWER {drawing.number} {drawing.looks_longer(bias)}"))
-  }
-
-  feedback
-}
-
 test "practice gets a verdict, and every later answer gets the same words" {
   with_server(() => {
     feedback = take_trials("kiosk", 205)
     expect feedback.size == 44
-    expect feedback[..4].all(line => line == "FEEDBACK right Yes, that line is longer.")
-    expect feedback[4..].all(line => line == "FEEDBACK recorded Got it.")
+    expect feedback[..4].all(line => line == yes)
+    expect feedback[4..].all(line => line == got_it)
     expect send("kiosk", "ANSWER 45 top") == "ERR wrong_trial"
   })
 }
@@ -149,11 +91,8 @@ test "a trial is repeated until it's answered, and a second tap is refused" {
     first = next_drawing("kiosk") else panic("no trial")
     expect next_drawing("kiosk") == first
 
-    shorter = if first.top < first.bottom { "top" } else { "bottom" }
-    expect send("kiosk", "ANSWER 1 {shorter}\nANSWER 1 {shorter}").lines() == [
-      "FEEDBACK wrong Not quite. Compare just the lines, and ignore their ends.",
-      "ERR wrong_trial",
-    ]
+    answer = "ANSWER 1 {first.shorter().name}"
+    expect send("kiosk", "{answer}\n{answer}").lines() == [not_quite, "ERR wrong_trial"]
     expect next_drawing("kiosk")?.number == 2
   })
 }
@@ -173,14 +112,14 @@ test "each kiosk has its own visit, which START replaces and ABANDON ends" {
   })
 }
 
-// Starts a visit, and returns the numbers of the trials after practice that had an obvious pair.
+// Plays a visit, and returns the numbers of its checks.
 fn check_numbers(kiosk: Str) -> List<Int> {
-  _ = send(kiosk, "START")
+  start_visit(kiosk)
   var numbers = List<Int>()
-  while next_drawing(kiosk) is some(drawing) {
-    if drawing.phase == "test" and drawing.is_obvious() { numbers.push(drawing.number) }
-    _ = send(kiosk, "ANSWER {drawing.number} {drawing.looks_longer(205)}")
-  }
+  _ = answer_each(kiosk, drawing => {
+    if drawing.is_check() { numbers.push(drawing.number) }
+    drawing.looks_longer(205)
+  })
 
   numbers
 }
@@ -198,24 +137,13 @@ test "the checks move for the next visitor, at another kiosk, and after a restar
 
 // ## The reminder
 
-const yes = "FEEDBACK right Yes, that line is longer."
-const not_quite = "FEEDBACK wrong Not quite. Compare just the lines, and ignore their ends."
-const reminder = "FEEDBACK wrong That was the shorter line. Take your time, and tap the longer one."
+fn tap_shorter(kiosk: Str) -> Text { answer_each(kiosk, 1, drawing => drawing.shorter())[0] }
 
-fn Drawing.shorter(self) -> Str {
-  if @top < @bottom { "top" } else { "bottom" }
-}
-
-fn tap_shorter(kiosk: Str) -> Text {
-  drawing = next_drawing(kiosk) else panic("no trial")
-  send(kiosk, "ANSWER {drawing.number} {drawing.shorter()}")
-}
-
-fn tap_longer(kiosk: Str) -> Text { answer_trials(kiosk, 0, stop_after: 1)[0] }
+fn tap_longer(kiosk: Str) -> Text { answer_each(kiosk, 1, drawing => drawing.longer())[0] }
 
 test "the second miss and each later one get the reminder" {
   with_server(() => {
-    start_visit("kiosk", none)
+    start_visit("kiosk")
     expect tap_shorter("kiosk") == not_quite
     expect tap_shorter("kiosk") == reminder
     expect tap_longer("kiosk") == yes
@@ -225,7 +153,7 @@ test "the second miss and each later one get the reminder" {
 
 test "the misses needn't be in a row" {
   with_server(() => {
-    start_visit("kiosk", none)
+    start_visit("kiosk")
     expect tap_shorter("kiosk") == not_quite
     expect tap_longer("kiosk") == yes
     expect tap_longer("kiosk") == yes
@@ -235,10 +163,10 @@ test "the misses needn't be in a row" {
 
 test "a second tap isn't a miss, and requests that leave the visit leave its misses" {
   with_server(() => {
-    start_visit("kiosk", none)
+    start_visit("kiosk")
     first = next_drawing("kiosk") else panic("no trial")
     expect tap_longer("kiosk") == yes
-    expect send("kiosk", "ANSWER 1 {first.shorter()}") == "ERR wrong_trial"
+    expect send("kiosk", "ANSWER 1 {first.shorter().name}") == "ERR wrong_trial"
     expect tap_shorter("kiosk") == not_quite
 
     expect send("kiosk", "GALLERY") == empty_gallery
@@ -254,7 +182,7 @@ test "a second tap isn't a miss, and requests that leave the visit leave its mis
 test "a kiosk's next visitor begins with no misses, however the last one left" {
   with_server(() => {
     open(["oak-5"])
-    start_visit("kiosk", none)
+    start_visit("kiosk")
     expect tap_shorter("kiosk") == not_quite
     expect tap_shorter("kiosk") == reminder
     match each("replaced", "abandoned", "walked away") {
@@ -282,7 +210,7 @@ test "a miss at another kiosk doesn't bring the reminder, even in the same group
 
 test "visitors who miss at once are each reminded at their own second miss" {
   with_server(() => {
-    for i in 0..2 { start_visit("kiosk-{i}", none) }
+    for i in 0..2 { start_visit("kiosk-{i}") }
     replies = simulate(only: [], () => tasks.map_index(2, i => {
       [tap_shorter("kiosk-{i}"), tap_shorter("kiosk-{i}")]
     }))
@@ -293,16 +221,16 @@ test "visitors who miss at once are each reminded at their own second miss" {
 
 test "a visitor who misses all of practice is still measured and counted" {
   with_server(() => {
-    start_visit("kiosk", none)
+    start_visit("kiosk")
     expect tap_shorter("kiosk") == not_quite
     for _ in 2..=4 { expect tap_shorter("kiosk") == reminder }
-    expect answer_trials("kiosk", 205) == List.filled(40, "FEEDBACK recorded Got it.")
+    expect answer_trials("kiosk", 205) == List<Text>.filled(40, got_it)
 
     lines = summary(send("kiosk", "REVEAL"))
     expect lines[..2] == ["RESULT measured bias=21.0", "CHECKS taken=8 failed=0"]
     expect lines.has("COUNTED yes")
 
-    start_visit("kiosk", none)
+    start_visit("kiosk")
     expect tap_shorter("kiosk") == not_quite
   })
 }
@@ -312,7 +240,7 @@ test "a missed check gets no reminder, since nothing after practice gets a verdi
     _ = take_trials("kiosk", 205, stop_after: each(0, 3, 4))
     while next_drawing("kiosk") is some(drawing) {
       feedback = tap_shorter("kiosk")
-      expect (feedback == "FEEDBACK recorded Got it.") == (drawing.number > 4)
+      expect (feedback == got_it) == (drawing.number > 4)
     }
 
     expect summary(send("kiosk", "REVEAL"))[..2]
@@ -321,11 +249,6 @@ test "a missed check gets no reminder, since nothing after practice gets a verdi
 }
 
 // ## The reveal
-
-// The lines of a reveal, apart from its list of trials.
-fn summary(reply: Str) -> List<Text> {
-  reply.lines().filter(line => not line.starts_with("SAW ")).map(line => "{line}")
-}
 
 test "the reveal gives the bias, and the lengths that looked equal" {
   with_server(() => {
@@ -347,8 +270,8 @@ test "the reveal gives the bias, and the lengths that looked equal" {
 
 test "a visitor who is fooled the opposite way is told so on every line" {
   with_server(() => {
-    _ = visit("kiosk", -395)
-    expect summary(visit("kiosk", -45)) == [
+    _ = play_visit("kiosk", -395)
+    expect summary(play_visit("kiosk", -45)) == [
       "RESULT measured bias=-5.2",
       "CHECKS taken=8 failed=0",
       "MATCH top=arrowheads:948 bottom=tails:1000",
@@ -374,14 +297,15 @@ test "there's no reveal before the last answer, and asking doesn't spoil the vis
 
 test "a visitor who always taps the top line is shown every test trial, but gets no bias" {
   with_server(() => {
-    _ = send("kiosk", "START")
+    start_visit("kiosk")
     var drawn = List<Text>()
-    loop {
-      reply = send("kiosk", "NEXT")
-      ["TRIAL", number, phase, top, bottom] = reply.words().list() else break
-      if phase == "test" { drawn.push("{number} {top} {bottom} picked=top") }
-      _ = send("kiosk", "ANSWER {number} top")
-    }
+    _ = answer_each("kiosk", drawing => {
+      if not drawing.is_practice {
+        drawn.push("{drawing.number} {lines_of(drawing)} picked=top")
+      }
+
+      :top
+    })
 
     reply = send("kiosk", "REVEAL")
     expect summary(reply) == [
@@ -401,20 +325,17 @@ test "a visitor who always taps the top line is shown every test trial, but gets
 
 test "each SAW line repeats what was drawn and what was picked" {
   with_server(() => {
-    _ = send("kiosk", "START")
+    start_visit("kiosk")
     var expected = List<Text>()
-    for number in 1..=60 {
-      reply = send("kiosk", "NEXT")
-      ["TRIAL", _, phase, top, bottom] = reply.words().list() else break
-      picked = if number % 3 == 0 { "top" } else { "bottom" }
-      _ = send("kiosk", "ANSWER {number} {picked}")
-
-      is_obvious = (last_number(top) - last_number(bottom)).abs() == 1_200
-      kind = if is_obvious { "check" } else { "staircase" }
-      if phase == "test" {
-        expected.push("SAW {number} {kind} {top} {bottom} picked={picked}")
+    _ = answer_each("kiosk", drawing => {
+      picked: Place = if drawing.number % 3 == 0 { :top } else { :bottom }
+      kind = if drawing.is_obvious() { "check" } else { "staircase" }
+      if not drawing.is_practice {
+        expected.push("SAW {drawing.number} {kind} {lines_of(drawing)} picked={picked.name}")
       }
-    }
+
+      picked
+    })
 
     expect expected.size >= 40
     reply = send("kiosk", "REVEAL")
@@ -424,15 +345,10 @@ test "each SAW line repeats what was drawn and what was picked" {
 
 // ## The gallery
 
-fn visit(kiosk: Str, bias: Int, group: Str? = none) -> Text {
-  _ = take_trials(kiosk, bias, group: group)
-  send(kiosk, "REVEAL")
-}
-
 test "a visitor is compared with the earlier ones, and not with themselves" {
   with_server(() => {
-    for bias in [305, -45, 205, 105] { _ = visit("east", bias) }
-    lines = summary(visit("west", 205))
+    for bias in [305, -45, 205, 105] { _ = play_visit("east", bias) }
+    lines = summary(play_visit("west", 205))
     expect lines.has("EARLIER visitors=4 median=10.8 lower=2 same=1 higher=1")
     expect lines.has(
       "SAY Of 4 earlier visitors, 2 had a lower bias than yours and 1 a higher one."
@@ -445,7 +361,7 @@ test "a visitor is compared with the earlier ones, and not with themselves" {
 test "the gallery keeps the bias that was revealed, even if it's negative or extreme" {
   with_server(() => {
     (bias, percent) = each((-395, "-39.0"), (-45, "-5.2"), (795, "79.0"))
-    expect summary(visit("kiosk", bias))[0] == "RESULT measured bias={percent}"
+    expect summary(play_visit("kiosk", bias))[0] == "RESULT measured bias={percent}"
     expect send("kiosk", "GALLERY") == "GALLERY visitors=1 median={percent}"
   })
 }
@@ -476,7 +392,7 @@ test "a visit is abandoned after two minutes with no answer, however busy its ki
     }
 
     expect send("kiosk", "GALLERY") == empty_gallery
-    expect visit("kiosk", 205).contains("\nCOUNTED yes\n")
+    expect play_visit("kiosk", 205).contains("\nCOUNTED yes\n")
   })
 }
 
@@ -492,7 +408,7 @@ test "a slow visitor gets two more minutes with each answer" {
 
 test "a visitor whose answers never settle isn't counted" {
   with_server(() => {
-    expect summary(visit("kiosk", 900)) == [
+    expect summary(play_visit("kiosk", 900)) == [
       "RESULT inconclusive reason=unsettled",
       "CHECKS taken=8 failed=0",
       "COUNTED no",
@@ -504,31 +420,12 @@ test "a visitor whose answers never settle isn't counted" {
   })
 }
 
-// Taps the top line in every staircase trial, and gets the obvious pairs right, apart from the
-// first `to_fail` checks.
-fn guess_staircases(kiosk: Str, to_fail: Int, group: Str? = none) {
-  start_visit(kiosk, group)
-  var failed = 0
-  for number in 1..=44 {
-    drawing = next_drawing(kiosk) else panic("no trial")
-    var picked = if drawing.is_obvious() { drawing.looks_longer(0) } else { "top" }
-    if drawing.phase == "test" and drawing.is_obvious() and failed < to_fail {
-      picked = if picked == "top" { "bottom" } else { "top" }
-      failed += 1
-    }
-
-    feedback = send(kiosk, "ANSWER {number} {picked}")
-    expect number <= 4 or feedback == "FEEDBACK recorded Got it."
-  }
-
-  expect send(kiosk, "NEXT") == "DONE"
-}
-
 test "a visitor whose staircases disagree gets no bias, and isn't counted" {
   with_server(() => {
-    _ = visit("kiosk", 205)
+    _ = play_visit("kiosk", 205)
     failed = each(0, 1)
-    guess_staircases("kiosk", failed)
+    start_visit("kiosk")
+    expect answer_carelessly("kiosk", failed, guess_top) == 44
 
     reply = send("kiosk", "REVEAL")
     lines = reply.lines()
@@ -551,7 +448,8 @@ test "a visitor whose staircases disagree gets no bias, and isn't counted" {
 
 test "a visitor who fails two checks is told so, even if their staircases disagree" {
   with_server(() => {
-    guess_staircases("kiosk", 2)
+    start_visit("kiosk")
+    expect answer_carelessly("kiosk", 2, guess_top) == 44
     expect summary(send("kiosk", "REVEAL"))[..3]
       == ["RESULT inconclusive reason=failed_checks", "CHECKS taken=8 failed=2", "COUNTED no"]
   })
@@ -560,7 +458,7 @@ test "a visitor who fails two checks is told so, even if their staircases disagr
 test "visitors who finish at once are each counted, one after another" {
   with_server(() => {
     for i in 0..3 { _ = take_trials("kiosk-{i}", 205) }
-    reveals = simulate(only: [], () => tasks.map_index(3, i => send("kiosk-{i}", "REVEAL")))
+    reveals = simulate(only: [], () => send_at_once(["REVEAL"; 3]))
     expect reveals.map(reply => summary(reply)[3]).sorted() == [
       "EARLIER visitors=0 median=none lower=0 same=0 higher=0",
       "EARLIER visitors=1 median=21.0 lower=0 same=1 higher=0",
@@ -572,28 +470,16 @@ test "visitors who finish at once are each counted, one after another" {
 
 // ## Charts
 
-// A whole chart, in which each of `starts` adds one visitor to the bar that starts there.
-fn chart_of(heading: Str, starts: [Int]) -> Text {
-  bars = List.filled_by(24, at => {
-    from = -40 + 5 * at
-    "BAR from={from}.0 visitors={starts.count(start => start == from)}\n"
-  })
-
-  "{heading}\n{bars.join("")}END"
-}
-
 test "a chart lists every bar, with each visitor in the one that holds their bias" {
   with_server(() => {
     expect send("kiosk", "CHART") == chart_of(empty_gallery, [])
-    for bias in [-395, -45, 205, 205, 795] { _ = visit("kiosk", bias) }
+    for bias in [-395, -45, 205, 205, 795] { _ = play_visit("kiosk", bias) }
     expect send("kiosk", "CHART")
       == chart_of("GALLERY visitors=5 median=21.0", [-40, -10, 20, 20, 75])
   })
 }
 
 // ## Groups
-
-fn empty_group(name: Str) -> Text { "GROUP {name} visitors=0 median=none" }
 
 test "a group is opened once, for every kiosk, until any of them closes it" {
   with_server(() => {
@@ -677,30 +563,20 @@ test "requests about groups neither end a visit nor restart its two minutes" {
 
 // ## Members
 
-fn open(names: [Str]) {
-  for name in names { expect send("teacher", "OPEN {name}") == "OPENED {name}" }
-}
-
-// The lines of a reveal that are about the visitor's group.
-fn about_group(reply: Str) -> List<Text> {
-  expect reply.ends_with("\nEND")
-  summary(reply).filter(line => line.contains("group"))
-}
-
 test "a member is compared with everyone, and with their own group" {
   with_server(() => {
     open(["oak-5", "elm"])
-    expect about_group(visit("east", 305)).is_empty()
-    expect about_group(visit("east", 105, "oak-5")) == [
+    expect about_group(play_visit("east", 305)).is_empty()
+    expect about_group(play_visit("east", 105, "oak-5")) == [
       "PEERS group=oak-5 visitors=0 median=none lower=0 same=0 higher=0",
       "SAY You're the first in your group to be measured.",
     ]
-    expect about_group(visit("west", 305, "oak-5")) == [
+    expect about_group(play_visit("west", 305, "oak-5")) == [
       "PEERS group=oak-5 visitors=1 median=10.8 lower=1 same=0 higher=0",
       "SAY Of 1 earlier visitor in your group, 1 had a lower bias than yours and 0 a higher one.",
     ]
 
-    lines = visit("west", 205, "oak-5").lines().map(line => "{line}")
+    lines = play_visit("west", 205, "oak-5").lines().map(line => "{line}")
     expect lines[..9] == [
       "RESULT measured bias=21.0",
       "CHECKS taken=8 failed=0",
@@ -723,32 +599,11 @@ test "a kiosk's next visitor is in just the group that they start in" {
   with_server(() => {
     open(["oak-5", "elm"])
     _ = take_trials("kiosk", 305, group: "oak-5")
-    expect about_group(visit("kiosk", 105, "elm"))[0].starts_with("PEERS group=elm ")
-    expect about_group(visit("kiosk", 205)).is_empty()
+    expect about_group(play_visit("kiosk", 105, "elm"))[0].starts_with("PEERS group=elm ")
+    expect about_group(play_visit("kiosk", 205)).is_empty()
     expect send("kiosk", "GROUPS").lines()
       == ["GROUP elm visitors=1 median=10.8", empty_group("oak-5"), "END"]
   })
-}
-
-// Picks one figure in every staircase trial, apart from every second one at that end of the range.
-// Gets the obvious pairs right, apart from the first `to_fail` checks.
-fn push_past_end(kiosk: Str, picks_tails: Bool, to_fail: Int) {
-  var at_end = 0, failed = 0
-  while next_drawing(kiosk) is some(drawing) {
-    var picked = drawing.looks_longer(0)
-    if not drawing.is_obvious() {
-      is_at_end = [drawing.top, drawing.bottom].has(if picks_tails { 1_800 } else { 600 })
-      if is_at_end { at_end += 1 }
-      gives_way = is_at_end and at_end % 2 == 0
-      picked = drawing.looks_longer(if picks_tails != gives_way { 900 } else { -500 })
-    } else if drawing.phase == "test" and failed < to_fail {
-      picked = drawing.shorter()
-      failed += 1
-    }
-
-    expect send(kiosk, "ANSWER {drawing.number} {picked}")
-      == if drawing.number <= 4 { yes } else { "FEEDBACK recorded Got it." }
-  }
 }
 
 test "a member who keeps pushing past an end of the range gets no bias, and isn't counted" {
@@ -759,7 +614,8 @@ test "a member who keeps pushing past an end of the range gets no bias, and isn'
       (0, "unsettled", "your answers didn't settle on one length"),
       (2, "failed_checks", "some easy pairs were missed"),
     )
-    push_past_end("kiosk", picks_tails: each(true, false), to_fail: failed)
+    var visitor = Pusher { figure: each(Figure.all) }
+    _ = answer_carelessly("kiosk", failed, drawing => visitor.pick(drawing))
 
     expect summary(send("kiosk", "REVEAL")) == [
       "RESULT inconclusive reason={reason}",
@@ -775,7 +631,7 @@ test "a member who keeps pushing past an end of the range gets no bias, and isn'
 test "a member whose group was closed gets the plain reveal, even if the name is open again" {
   with_server(() => {
     open(["oak-5"])
-    _ = visit("kiosk", 205, "oak-5")
+    _ = play_visit("kiosk", 205, "oak-5")
     _ = take_trials("kiosk", 105, group: "oak-5")
     expect send("teacher", "CLOSE oak-5") == "CLOSED oak-5"
     is_reopened = each(true, false)
@@ -791,19 +647,16 @@ test "a member whose group was closed gets the plain reveal, even if the name is
 }
 
 // Plays in elm, steadily at 18.5% on the staircase that starts at -20% and at 20.5% on the other.
-// A kiosk isn't told which is which, so this keeps its own copy of the visit, from the same seed.
-fn visit_unevenly(kiosk: Str, mis_taps_second_falling: Bool) -> Text {
+// A kiosk isn't told which is which, so this repeats the answers of a twin with the same seed.
+fn visit_unevenly(kiosk: Str, falling_mis_taps: List<Int>) -> Text {
   start_visit(kiosk, "elm")
   drawn = Random.bytes.calls.last()?.result else panic("no seed was drawn")
-  var twin = Visit(drawn.load_le64(0)), falling_trials = 0
-  while twin.trial() is some(trial) {
-    is_falling = trial.purpose == :staircase(:falling)
-    if is_falling { falling_trials += 1 }
-    var place = looks_longer(trial, if is_falling { 205 } else { 185 })
-    if mis_taps_second_falling and is_falling and falling_trials == 2 { place = opposite(place) }
-    _ = twin.answer(trial.number, place)
-    _ = send(kiosk, "ANSWER {trial.number} {place.name}")
-  }
+  falling = Habit { bias: 205, mis_taps: falling_mis_taps }
+  twin = play_staircases(drawn.load_le64(0), Habit { bias: 185 }, falling)
+  _ = answer_each(kiosk, drawing => {
+    if drawing.is_practice { return drawing.longer() }
+    if twin.responses[drawing.number - 5].looked_longer == drawing.top { :top } else { :bottom }
+  })
 
   send(kiosk, "REVEAL")
 }
@@ -811,11 +664,12 @@ fn visit_unevenly(kiosk: Str, mis_taps_second_falling: Bool) -> Text {
 test "a day of classes, on one server" {
   with_server(() => {
     open(["oak-5", "elm"])
-    _ = visit("east", 305)
-    for bias in [105, 305, 205] { _ = visit("east", bias, "oak-5") }
+    _ = play_visit("east", 305)
+    for bias in [105, 305, 205] { _ = play_visit("east", bias, "oak-5") }
 
     // Inconclusive and abandoned visits aren't counted, and the rest survive a crash.
-    guess_staircases("east", 2, "oak-5")
+    start_visit("east", "oak-5")
+    expect answer_carelessly("east", 2, guess_top) == 44
     expect summary(send("east", "REVEAL")) == [
       "RESULT inconclusive reason=failed_checks",
       "CHECKS taken=8 failed=2",
@@ -852,10 +706,10 @@ test "a day of classes, on one server" {
     expect send("east", "GALLERY") == "GALLERY visitors=6 median=21.0"
 
     // Biases on either side of a bar's start go in different bars.
-    expect summary(visit_unevenly("east", false))[0] == "RESULT measured bias=19.9"
-    expect summary(visit_unevenly("east", true))[0] == "RESULT measured bias=20.0"
-    expect summary(visit("east", -5, "elm"))[0] == "RESULT measured bias=-1.0"
-    expect summary(visit("east", -55, "elm"))[0] == "RESULT measured bias=-5.2"
+    expect summary(visit_unevenly("east", []))[0] == "RESULT measured bias=19.9"
+    expect summary(visit_unevenly("east", [2]))[0] == "RESULT measured bias=20.0"
+    expect summary(play_visit("east", -5, "elm"))[0] == "RESULT measured bias=-1.0"
+    expect summary(play_visit("east", -55, "elm"))[0] == "RESULT measured bias=-5.2"
     expect send("east", "CHART elm")
       == chart_of("GROUP elm visitors=4 median=-1.0", [-10, -5, 15, 20])
 
@@ -867,19 +721,7 @@ test "a day of classes, on one server" {
   })
 }
 
-// Kills the server and starts it again, with new connections for these kiosks.
-fn restart(kiosks: [Str]) {
-  kill()
-  for kiosk in kiosks { close(kiosk) }
-  start([])
-}
-
 // ## Kiosks that act at once
-
-// Each request comes from its own kiosk, starting with kiosk-0.
-fn send_at_once(requests: [Str]) -> List<Text> {
-  tasks.map_index(requests.size, i => send("kiosk-{i}", requests[i]))
-}
 
 test "of two kiosks that want the last free place at once, just one gets it" {
   with_server(() => {
@@ -923,7 +765,7 @@ test "a reveal that races a close and an open never lands in the new group" {
 
 test "the gallery survives a power failure, and a visit that was under way doesn't" {
   with_server(() => {
-    expect visit("east", 205).contains("\nCOUNTED yes\n")
+    expect play_visit("east", 205).contains("\nCOUNTED yes\n")
     _ = take_trials("west", 305)
 
     power_loss()
@@ -935,21 +777,21 @@ test "the gallery survives a power failure, and a visit that was under way doesn
 
 test "a visitor still gets their reveal when the disk is full" {
   with_server(() => {
-    _ = visit("kiosk", 205)
+    _ = play_visit("kiosk", 205)
     set_disk_fault(:full)
-    expect summary(visit("kiosk", 205))[3..5]
+    expect summary(play_visit("kiosk", 205))[3..5]
       == ["EARLIER visitors=1 median=21.0 lower=0 same=1 higher=0", "COUNTED no"]
 
     set_disk_fault(:ok)
     expect send("kiosk", "REVEAL") == "ERR no_visit"
-    expect visit("kiosk", 205).contains("\nCOUNTED yes\n")
+    expect play_visit("kiosk", 205).contains("\nCOUNTED yes\n")
     expect send("kiosk", "GALLERY") == "GALLERY visitors=2 median=21.0"
   })
 }
 
 test "a visitor whose save couldn't be synced isn't told that they weren't counted" {
   with_server(() => {
-    _ = visit("kiosk", 205)
+    _ = play_visit("kiosk", 205)
     _ = take_trials("kiosk", 305)
     set_disk_fault(:error)
     expect summary(send("kiosk", "REVEAL"))[3..5]
@@ -990,8 +832,8 @@ test "a reveal that waits for the disk doesn't hold up the replies before it" {
     _ = take_trials("kiosk", 205, stop_after: 43)
     last = next_drawing("kiosk") else panic("no trial")
     set_disk_fault(:slow(30s))
-    expect send("kiosk", "ANSWER 44 {last.looks_longer(205)}\nNEXT\nREVEAL").lines()
-      == ["FEEDBACK recorded Got it.", "DONE"]
+    expect send("kiosk", "ANSWER 44 {last.looks_longer(205).name}\nNEXT\nREVEAL").lines()
+      == [got_it, "DONE"]
 
     set_disk_fault(:ok)
     wait(30s)
@@ -1029,10 +871,10 @@ test "whatever fails, a visitor is counted once at most, and COUNTED tells the t
 test "whatever fails as two visitors finish at once, each one's COUNTED tells the truth" {
   with_server(() => {
     for i, bias in [205, 305] { _ = take_trials("kiosk-{i}", bias) }
-    reveals = simulate(() => tasks.map_index(2, i => send("kiosk-{i}", "REVEAL")))
+    reveals = simulate(() => send_at_once(["REVEAL", "REVEAL"]))
 
     were_counted = match send("other", "GALLERY") {
-      "GALLERY visitors=0 median=none" => [false, false]
+      client.empty_gallery => [false, false]
       "GALLERY visitors=1 median=21.0" => [true, false]
       "GALLERY visitors=1 median=30.9" => [false, true]
       "GALLERY visitors=2 median=21.0" => [true, true]
@@ -1093,8 +935,8 @@ test "OPEN and CLOSE wait for a slow disk, and other kiosks carry on meanwhile" 
 test "a member whose save fails is still compared with their group, if it's open" {
   with_server(() => {
     open(["elm"])
-    _ = visit("kiosk", 105)
-    _ = visit("kiosk", 205, "elm")
+    _ = play_visit("kiosk", 105)
+    _ = play_visit("kiosk", 205, "elm")
     _ = take_trials("kiosk", 305, group: "elm")
     is_replaced = each(false, true)
     if is_replaced {
@@ -1130,7 +972,7 @@ test "whatever fails, a member is in both the gallery and their group, or in nei
 test "whatever fails as one group opens and another closes, both replies tell the truth" {
   with_server(() => {
     open(["elm", "oak"])
-    _ = visit("kiosk", 205, "elm")
+    _ = play_visit("kiosk", 205, "elm")
     replies = simulate(() => send_at_once(["OPEN ash", "CLOSE elm"]))
 
     listed = send("other", "GROUPS").lines().map(line => "{line}")
@@ -1162,12 +1004,13 @@ fn send_slowly(kiosk: Str, request: Str, delay: Duration, meanwhile: fn()) -> Te
 
 // Starts a visit, and thinks about each trial for `pace`.
 fn take_trials_at_pace(kiosk: Str, bias: Int, pace: Duration) {
-  start_visit(kiosk, none)
-  while next_drawing(kiosk) is some(drawing) {
+  start_visit(kiosk)
+  feedback = answer_each(kiosk, drawing => {
     wait(pace)
-    answer = "ANSWER {drawing.number} {drawing.looks_longer(bias)}"
-    expect send(kiosk, answer).starts_with("FEEDBACK ")
-  }
+    drawing.looks_longer(bias)
+  })
+
+  expect feedback.all(line => line.starts_with("FEEDBACK "))
 }
 
 fn is_counted_at(reply: Str, percent: Str) -> Bool {
@@ -1203,7 +1046,7 @@ test "a slow OPEN ends neither its own kiosk's visit nor one that's ready for it
 test "a visitor who walks away during a slow save still loses their visit" {
   with_server(() => {
     _ = take_trials("east", 205)
-    start_visit("north", none)
+    start_visit("north")
     expect is_counted_at(send_slowly("east", "REVEAL", 200s, () => {}), "21.0")
     wait(125s)
     expect send("north", "NEXT") == "ERR no_visit"
@@ -1224,7 +1067,7 @@ test "a slow OPEN pauses its kiosk's two minutes, and doesn't restart them" {
 
 test "a visitor who walks away loses their visit on time, while another kiosk saves" {
   with_server(() => {
-    start_visit("north", none)
+    start_visit("north")
     wait(80s)
     expect send_slowly("east", "OPEN ash", 25s, () => {}) == "OPENED ash"
     wait(10s)
@@ -1270,7 +1113,7 @@ test "however saves fall, a visit is lost just when its visitor has had two minu
 ) {
   set_time_limit(120s)
   with_server(() => {
-    start_visit("east", none)
+    start_visit("east")
 
     // Each step's time is only known to within two seconds.
     var had = 0s, margin = 0s

@@ -52,6 +52,20 @@ pub fn Careless.pick(edit self, drawing: Drawing, meant: Place) -> Place {
   drawing.shorter()
 }
 
+// Gets the obvious pairs right. On the staircases they keep picking one figure, apart from every
+// second time that they're at the end of the range that it leads to.
+pub data Pusher { figure: Figure, times_at_end: Int = 0 }
+
+pub fn Pusher.pick(edit self, drawing: Drawing) -> Place {
+  if drawing.is_obvious() { return drawing.longer() }
+
+  (end, beyond) = if @figure is :tails { (800, 900) } else { (-400, -500) }
+  place = drawing.looks_longer(beyond)
+  if drawing.difference() != end { return place }
+  @times_at_end += 1
+  if @times_at_end % 2 == 0 { opposite(place) } else { place }
+}
+
 // Their sight varies from trial to trial, with `spread` as its standard deviation.
 pub data Unsteady { spread: F64, mis_tap_rate: F64 }
 
