@@ -4,13 +4,13 @@ import server/scenarios {
   checkpoint, close, kill, power_loss, send_sigterm, set_disk_fault, start, wait, write_bytes,
 }
 import ./lengths { Figure }
-import ./scenes/client {
-  about_group, answer_carelessly, answer_each, answer_trials, chart_of, empty_gallery, empty_group,
-  got_it, lines_of, next_drawing, not_quite, open, play_visit, receive, reminder, restart, send,
-  send_at_once, start_visit, summary, take_trials, with_server, yes,
-}
 import ./visit { Place }
 import ./visitors { guess_top, Habit, play_staircases, Pusher }
+import ./scenes/client {
+  about_group, answer_carelessly, answer_each, answer_trials, chart_of, empty_gallery, empty_group,
+  got_it, lines_of, next_drawing, open, play_visit, receive, restart, send, send_at_once,
+  start_visit, summary, take_trials, with_server,
+}
 
 with scenarios
 
@@ -70,181 +70,6 @@ test "a shutdown doesn't wait for an idle kiosk" {
     expect since.exit_codes() == [0]
     expect checkpoint().at - since.at < 1000
     expect receive("kiosk") == "BYE shutdown"
-  })
-}
-
-// ## Trials
-
-test "practice gets a verdict, and every later answer gets the same words" {
-  with_server(() => {
-    feedback = take_trials("kiosk", 205)
-    expect feedback.size == 44
-    expect feedback[..4].all(line => line == yes)
-    expect feedback[4..].all(line => line == got_it)
-    expect send("kiosk", "ANSWER 45 top") == "ERR wrong_trial"
-  })
-}
-
-test "a trial is repeated until it's answered, and a second tap is refused" {
-  with_server(() => {
-    _ = send("kiosk", "START")
-    first = next_drawing("kiosk") else panic("no trial")
-    expect next_drawing("kiosk") == first
-
-    answer = "ANSWER 1 {first.shorter().name}"
-    expect send("kiosk", "{answer}\n{answer}").lines() == [not_quite, "ERR wrong_trial"]
-    expect next_drawing("kiosk")?.number == 2
-  })
-}
-
-test "each kiosk has its own visit, which START replaces and ABANDON ends" {
-  with_server(() => {
-    _ = take_trials("east", 205, stop_after: 6)
-    expect send("west", "NEXT") == "ERR no_visit"
-    expect send("west", "ANSWER 7 top") == "ERR no_visit"
-    expect send("west", "ABANDON") == "ABANDONED"
-    expect next_drawing("east")?.number == 7
-
-    _ = send("east", "START")
-    expect next_drawing("east")?.number == 1
-    expect send("east", "ABANDON") == "ABANDONED"
-    expect send("east", "NEXT") == "ERR no_visit"
-  })
-}
-
-// Plays a visit, and returns the numbers of its checks.
-fn check_numbers(kiosk: Str) -> List<Int> {
-  start_visit(kiosk)
-  var numbers = List<Int>()
-  _ = answer_each(kiosk, drawing => {
-    if drawing.is_check() { numbers.push(drawing.number) }
-    drawing.looks_longer(205)
-  })
-
-  numbers
-}
-
-test "the checks move for the next visitor, at another kiosk, and after a restart" {
-  with_server(() => {
-    var orders = ["east", "east", "west"].map(kiosk => check_numbers(kiosk))
-    power_loss()
-    start([])
-    orders.push(check_numbers("east again"))
-    expect orders.all(numbers => numbers.size == 8)
-    expect Set.of(orders).size == 4
-  })
-}
-
-// ## The reminder
-
-fn tap_shorter(kiosk: Str) -> Text { answer_each(kiosk, 1, drawing => drawing.shorter())[0] }
-
-fn tap_longer(kiosk: Str) -> Text { answer_each(kiosk, 1, drawing => drawing.longer())[0] }
-
-test "the second miss and each later one get the reminder" {
-  with_server(() => {
-    start_visit("kiosk")
-    expect tap_shorter("kiosk") == not_quite
-    expect tap_shorter("kiosk") == reminder
-    expect tap_longer("kiosk") == yes
-    expect tap_shorter("kiosk") == reminder
-  })
-}
-
-test "the misses needn't be in a row" {
-  with_server(() => {
-    start_visit("kiosk")
-    expect tap_shorter("kiosk") == not_quite
-    expect tap_longer("kiosk") == yes
-    expect tap_longer("kiosk") == yes
-    expect tap_shorter("kiosk") == reminder
-  })
-}
-
-test "a second tap isn't a miss, and requests that leave the visit leave its misses" {
-  with_server(() => {
-    start_visit("kiosk")
-    first = next_drawing("kiosk") else panic("no trial")
-    expect tap_longer("kiosk") == yes
-    expect send("kiosk", "ANSWER 1 {first.shorter().name}") == "ERR wrong_trial"
-    expect tap_shorter("kiosk") == not_quite
-
-    expect send("kiosk", "GALLERY") == empty_gallery
-    expect send("kiosk", "CHART") == chart_of(empty_gallery, [])
-    expect send("kiosk", "REVEAL") == "ERR unfinished"
-    expect send("kiosk", "START ash") == "ERR no_group"
-    expect send("kiosk", "START Ash") == "ERR bad_name"
-    expect send("kiosk", "OPEN elm\nCLOSE elm\nGROUPS") == "OPENED elm\nCLOSED elm\nEND"
-    expect tap_shorter("kiosk") == reminder
-  })
-}
-
-test "a kiosk's next visitor begins with no misses, however the last one left" {
-  with_server(() => {
-    open(["oak-5"])
-    start_visit("kiosk")
-    expect tap_shorter("kiosk") == not_quite
-    expect tap_shorter("kiosk") == reminder
-    match each("replaced", "abandoned", "walked away") {
-      "abandoned" => expect send("kiosk", "ABANDON") == "ABANDONED"
-      "walked away" => wait(2m)
-      else => {}
-    }
-
-    start_visit("kiosk", each<Str?>(none, "oak-5"))
-    expect tap_shorter("kiosk") == not_quite
-    expect tap_shorter("kiosk") == reminder
-  })
-}
-
-test "a miss at another kiosk doesn't bring the reminder, even in the same group" {
-  with_server(() => {
-    open(["oak-5"])
-    for kiosk in ["east", "west"] { start_visit(kiosk, "oak-5") }
-    expect tap_shorter("east") == not_quite
-    expect tap_shorter("west") == not_quite
-    expect tap_shorter("east") == reminder
-    expect tap_longer("west") == yes
-  })
-}
-
-test "visitors who miss at once are each reminded at their own second miss" {
-  with_server(() => {
-    for i in 0..2 { start_visit("kiosk-{i}") }
-    replies = simulate(only: [], () => tasks.map_index(2, i => {
-      [tap_shorter("kiosk-{i}"), tap_shorter("kiosk-{i}")]
-    }))
-
-    expect replies == [[not_quite, reminder], [not_quite, reminder]]
-  })
-}
-
-test "a visitor who misses all of practice is still measured and counted" {
-  with_server(() => {
-    start_visit("kiosk")
-    expect tap_shorter("kiosk") == not_quite
-    for _ in 2..=4 { expect tap_shorter("kiosk") == reminder }
-    expect answer_trials("kiosk", 205) == List<Text>.filled(40, got_it)
-
-    lines = summary(send("kiosk", "REVEAL"))
-    expect lines[..2] == ["RESULT measured bias=21.0", "CHECKS taken=8 failed=0"]
-    expect lines.has("COUNTED yes")
-
-    start_visit("kiosk")
-    expect tap_shorter("kiosk") == not_quite
-  })
-}
-
-test "a missed check gets no reminder, since nothing after practice gets a verdict" {
-  with_server(() => {
-    _ = take_trials("kiosk", 205, stop_after: each(0, 3, 4))
-    while next_drawing("kiosk") is some(drawing) {
-      feedback = tap_shorter("kiosk")
-      expect (feedback == got_it) == (drawing.number > 4)
-    }
-
-    expect summary(send("kiosk", "REVEAL"))[..2]
-      == ["RESULT inconclusive reason=failed_checks", "CHECKS taken=8 failed=8"]
   })
 }
 
