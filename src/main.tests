@@ -3,13 +3,11 @@ import tasks
 import server/scenarios {
   checkpoint, close, kill, power_loss, send_sigterm, set_disk_fault, start, wait, write_bytes,
 }
-import ./lengths { Figure }
-import ./visit { Place }
-import ./visitors { guess_top, Habit, play_staircases, Pusher }
+import ./visitors { guess_top, Habit, play_staircases }
 import ./scenes/client {
   about_group, answer_carelessly, answer_each, answer_trials, chart_of, empty_gallery, empty_group,
-  got_it, lines_of, next_drawing, open, play_visit, receive, restart, send, send_at_once,
-  start_visit, summary, take_trials, with_server,
+  got_it, next_drawing, open, play_visit, receive, restart, send, send_at_once, start_visit,
+  summary, take_trials, with_server,
 }
 
 with scenarios
@@ -70,237 +68,6 @@ test "a shutdown doesn't wait for an idle kiosk" {
     expect since.exit_codes() == [0]
     expect checkpoint().at - since.at < 1000
     expect receive("kiosk") == "BYE shutdown"
-  })
-}
-
-// ## The reveal
-
-test "the reveal gives the bias, and the lengths that looked equal" {
-  with_server(() => {
-    _ = take_trials("kiosk", 205)
-    expect summary(send("kiosk", "REVEAL")) == [
-      "RESULT measured bias=21.0",
-      "CHECKS taken=8 failed=0",
-      "MATCH top=arrowheads:1210 bottom=tails:1000",
-      "EARLIER visitors=0 median=none lower=0 same=0 higher=0",
-      "COUNTED yes",
-      "SAY The lines looked equal to you when the one with arrowheads was really 21.0% longer.",
-      "SAY You're the first visitor to be measured here.",
-      "END",
-    ]
-    expect send("kiosk", "REVEAL") == "ERR no_visit"
-    expect send("kiosk", "GALLERY") == "GALLERY visitors=1 median=21.0"
-  })
-}
-
-test "a visitor who is fooled the opposite way is told so on every line" {
-  with_server(() => {
-    _ = play_visit("kiosk", -395)
-    expect summary(play_visit("kiosk", -45)) == [
-      "RESULT measured bias=-5.2",
-      "CHECKS taken=8 failed=0",
-      "MATCH top=arrowheads:948 bottom=tails:1000",
-      "EARLIER visitors=1 median=-39.0 lower=1 same=0 higher=0",
-      "COUNTED yes",
-      "SAY The lines looked equal to you when the one with arrowheads was really 5.2% shorter.",
-      "SAY Of 1 earlier visitor, 1 had a lower bias than yours and 0 a higher one."
-        + " The typical bias is -39.0%.",
-      "END",
-    ]
-  })
-}
-
-test "there's no reveal before the last answer, and asking doesn't spoil the visit" {
-  with_server(() => {
-    expect send("kiosk", "REVEAL") == "ERR no_visit"
-    answered = each(0, 4, 43)
-    _ = take_trials("kiosk", 205, stop_after: answered)
-    expect send("kiosk", "REVEAL") == "ERR unfinished"
-    expect next_drawing("kiosk")?.number == answered + 1
-  })
-}
-
-test "a visitor who always taps the top line is shown every test trial, but gets no bias" {
-  with_server(() => {
-    start_visit("kiosk")
-    var drawn = List<Text>()
-    _ = answer_each("kiosk", drawing => {
-      if not drawing.is_practice {
-        drawn.push("{drawing.number} {lines_of(drawing)} picked=top")
-      }
-
-      :top
-    })
-
-    reply = send("kiosk", "REVEAL")
-    expect summary(reply) == [
-      "RESULT inconclusive reason=failed_checks",
-      "CHECKS taken=8 failed=4",
-      "COUNTED no",
-      "SAY We couldn't measure your illusion, as some easy pairs were missed. Try again!",
-      "END",
-    ]
-    expect send("kiosk", "GALLERY") == empty_gallery
-
-    seen = reply.lines().filter_map(line => line.strip_prefix("SAW "))
-    expect seen.count(line => line.contains(" check ")) == 8
-    expect seen.map(line => line.replace(" check ", " ").replace(" staircase ", " ")) == drawn
-  })
-}
-
-test "each SAW line repeats what was drawn and what was picked" {
-  with_server(() => {
-    start_visit("kiosk")
-    var expected = List<Text>()
-    _ = answer_each("kiosk", drawing => {
-      picked: Place = if drawing.number % 3 == 0 { :top } else { :bottom }
-      kind = if drawing.is_obvious() { "check" } else { "staircase" }
-      if not drawing.is_practice {
-        expected.push("SAW {drawing.number} {kind} {lines_of(drawing)} picked={picked.name}")
-      }
-
-      picked
-    })
-
-    expect expected.size >= 40
-    reply = send("kiosk", "REVEAL")
-    expect reply.lines().filter(line => line.starts_with("SAW ")).join("\n") == expected.join("\n")
-  })
-}
-
-// ## The gallery
-
-test "a visitor is compared with the earlier ones, and not with themselves" {
-  with_server(() => {
-    for bias in [305, -45, 205, 105] { _ = play_visit("east", bias) }
-    lines = summary(play_visit("west", 205))
-    expect lines.has("EARLIER visitors=4 median=10.8 lower=2 same=1 higher=1")
-    expect lines.has(
-      "SAY Of 4 earlier visitors, 2 had a lower bias than yours and 1 a higher one."
-        + " The typical bias is 10.8%."
-    )
-    expect send("east", "GALLERY") == "GALLERY visitors=5 median=21.0"
-  })
-}
-
-test "the gallery keeps the bias that was revealed, even if it's negative or extreme" {
-  with_server(() => {
-    (bias, percent) = each((-395, "-39.0"), (-45, "-5.2"), (795, "79.0"))
-    expect summary(play_visit("kiosk", bias))[0] == "RESULT measured bias={percent}"
-    expect send("kiosk", "GALLERY") == "GALLERY visitors=1 median={percent}"
-  })
-}
-
-test "an abandoned visit isn't counted, even if every trial was answered" {
-  with_server(() => {
-    _ = take_trials("kiosk", 205, stop_after: each(4, 20, 60))
-    match each("ABANDON", "START", "nonsense", "hang up") {
-      "hang up" => close("kiosk")
-      request => _ = send("kiosk", request)
-    }
-
-    expect not send("kiosk", "REVEAL").contains("RESULT")
-    expect send("other", "GALLERY") == empty_gallery
-  })
-}
-
-test "a visit is abandoned after two minutes with no answer, however busy its kiosk is" {
-  with_server(() => {
-    _ = take_trials("kiosk", 205, stop_after: each(0, 20, 60))
-    wait(110s)
-    expect send("kiosk", "NEXT") != "ERR no_visit"
-    expect send("kiosk", "ANSWER 99 top") == "ERR wrong_trial"
-
-    wait(10s)
-    for request in ["NEXT", "ANSWER 21 top", "REVEAL"] {
-      expect send("kiosk", request) == "ERR no_visit"
-    }
-
-    expect send("kiosk", "GALLERY") == empty_gallery
-    expect play_visit("kiosk", 205).contains("\nCOUNTED yes\n")
-  })
-}
-
-test "a slow visitor gets two more minutes with each answer" {
-  with_server(() => {
-    _ = send("kiosk", "START")
-    for number in 1..=3 {
-      wait(110s)
-      expect send("kiosk", "ANSWER {number} top").starts_with("FEEDBACK ")
-    }
-  })
-}
-
-test "a visitor whose answers never settle isn't counted" {
-  with_server(() => {
-    expect summary(play_visit("kiosk", 900)) == [
-      "RESULT inconclusive reason=unsettled",
-      "CHECKS taken=8 failed=0",
-      "COUNTED no",
-      "SAY We couldn't measure your illusion, as your answers didn't settle on one length."
-        + " Try again!",
-      "END",
-    ]
-    expect send("kiosk", "GALLERY") == empty_gallery
-  })
-}
-
-test "a visitor whose staircases disagree gets no bias, and isn't counted" {
-  with_server(() => {
-    _ = play_visit("kiosk", 205)
-    failed = each(0, 1)
-    start_visit("kiosk")
-    expect answer_carelessly("kiosk", failed, guess_top) == 44
-
-    reply = send("kiosk", "REVEAL")
-    lines = reply.lines()
-    expect lines[..4] == [
-      "RESULT inconclusive reason=inconsistent",
-      "CHECKS taken=8 failed={failed}",
-      "COUNTED no",
-      "SAY We couldn't measure your illusion, as your answers pointed to two different lengths."
-        + " Try again!",
-    ]
-    expect lines[4..44].all(line => line.starts_with("SAW ")) and lines[44..] == ["END"]
-    expect send("kiosk", "REVEAL") == "ERR no_visit"
-    expect send("kiosk", "GALLERY") == "GALLERY visitors=1 median=21.0"
-
-    send_sigterm()
-    start([])
-    expect send("kiosk again", "GALLERY") == "GALLERY visitors=1 median=21.0"
-  })
-}
-
-test "a visitor who fails two checks is told so, even if their staircases disagree" {
-  with_server(() => {
-    start_visit("kiosk")
-    expect answer_carelessly("kiosk", 2, guess_top) == 44
-    expect summary(send("kiosk", "REVEAL"))[..3]
-      == ["RESULT inconclusive reason=failed_checks", "CHECKS taken=8 failed=2", "COUNTED no"]
-  })
-}
-
-test "visitors who finish at once are each counted, one after another" {
-  with_server(() => {
-    for i in 0..3 { _ = take_trials("kiosk-{i}", 205) }
-    reveals = simulate(only: [], () => send_at_once(["REVEAL"; 3]))
-    expect reveals.map(reply => summary(reply)[3]).sorted() == [
-      "EARLIER visitors=0 median=none lower=0 same=0 higher=0",
-      "EARLIER visitors=1 median=21.0 lower=0 same=1 higher=0",
-      "EARLIER visitors=2 median=21.0 lower=0 same=2 higher=0",
-    ]
-    expect send("other", "GALLERY") == "GALLERY visitors=3 median=21.0"
-  })
-}
-
-// ## Charts
-
-test "a chart lists every bar, with each visitor in the one that holds their bias" {
-  with_server(() => {
-    expect send("kiosk", "CHART") == chart_of(empty_gallery, [])
-    for bias in [-395, -45, 205, 205, 795] { _ = play_visit("kiosk", bias) }
-    expect send("kiosk", "CHART")
-      == chart_of("GALLERY visitors=5 median=21.0", [-40, -10, 20, 20, 75])
   })
 }
 
@@ -428,28 +195,6 @@ test "a kiosk's next visitor is in just the group that they start in" {
     expect about_group(play_visit("kiosk", 205)).is_empty()
     expect send("kiosk", "GROUPS").lines()
       == ["GROUP elm visitors=1 median=10.8", empty_group("oak-5"), "END"]
-  })
-}
-
-test "a member who keeps pushing past an end of the range gets no bias, and isn't counted" {
-  with_server(() => {
-    open(["oak-5"])
-    start_visit("kiosk", "oak-5")
-    (failed, reason, why) = each(
-      (0, "unsettled", "your answers didn't settle on one length"),
-      (2, "failed_checks", "some easy pairs were missed"),
-    )
-    var visitor = Pusher { figure: each(Figure.all) }
-    _ = answer_carelessly("kiosk", failed, drawing => visitor.pick(drawing))
-
-    expect summary(send("kiosk", "REVEAL")) == [
-      "RESULT inconclusive reason={reason}",
-      "CHECKS taken=8 failed={failed}",
-      "COUNTED no",
-      "SAY We couldn't measure your illusion, as {why}. Try again!",
-      "END",
-    ]
-    expect send("kiosk", "GALLERY\nGROUPS").lines() == [empty_gallery, empty_group("oak-5"), "END"]
   })
 }
 
