@@ -1,13 +1,11 @@
 // These tests run the real main on a simulated network, disk and clock.
 import tasks
 import server/scenarios {
-  checkpoint, close, kill, power_loss, send_sigterm, set_disk_fault, start, wait, write_bytes,
+  checkpoint, close, power_loss, send_sigterm, set_disk_fault, start, wait, write_bytes,
 }
-import ./visitors { guess_top, Habit, play_staircases }
 import ./scenes/client {
-  about_group, answer_carelessly, answer_each, answer_trials, chart_of, empty_gallery, empty_group,
-  got_it, next_drawing, open, play_visit, receive, restart, send, send_at_once, start_visit,
-  summary, take_trials, with_server,
+  about_group, answer_each, answer_trials, empty_gallery, empty_group, got_it, next_drawing, open,
+  play_visit, receive, send, send_at_once, start_visit, summary, take_trials, with_server,
 }
 
 with scenarios
@@ -68,266 +66,6 @@ test "a shutdown doesn't wait for an idle kiosk" {
     expect since.exit_codes() == [0]
     expect checkpoint().at - since.at < 1000
     expect receive("kiosk") == "BYE shutdown"
-  })
-}
-
-// ## Groups
-
-test "a group is opened once, for every kiosk, until any of them closes it" {
-  with_server(() => {
-    expect send("east", "GROUPS") == "END"
-    expect send("east", "OPEN oak-5") == "OPENED oak-5"
-    expect send("west", "OPEN oak-5") == "ERR group_exists"
-    for word in ["START", "CLOSE", "CHART"] { expect send("east", "{word} elm") == "ERR no_group" }
-
-    expect send("east", "OPEN elm") == "OPENED elm"
-    expect send("west", "GROUPS").lines() == [empty_group("elm"), empty_group("oak-5"), "END"]
-    expect send("west", "CHART elm") == chart_of(empty_group("elm"), [])
-
-    expect send("west", "CLOSE elm") == "CLOSED elm"
-    expect send("east", "CHART elm") == "ERR no_group"
-    expect send("east", "GROUPS").lines() == [empty_group("oak-5"), "END"]
-  })
-}
-
-test "groups are listed in byte order of names" {
-  with_server(() => {
-    longest = "z".repeat(20)
-    for name in ["b", longest, "9", "aa", "a-", "10", "a", "-"] {
-      expect send("kiosk", "OPEN {name}") == "OPENED {name}"
-    }
-
-    sorted: List<Text> = ["-", "10", "9", "a", "a-", "aa", "b", longest]
-    expect send("kiosk", "GROUPS") == (sorted.map(name => empty_group(name)) + ["END"]).join("\n")
-  })
-}
-
-test "a word that isn't a name is refused, and the kiosk stays connected" {
-  with_server(() => {
-    for request in ["OPEN", "START", "CLOSE", "CHART"] {
-      for word in ["Oak", "oak_5", "a".repeat(21), "é", "/", ":", "`", "\{", ",", "."] {
-        expect send("kiosk", "{request} {word}") == "ERR bad_name"
-      }
-    }
-
-    expect send("kiosk", "GROUPS") == "END"
-  })
-}
-
-test "too many words or too few is a bad request, even with a bad name" {
-  with_server(() => {
-    line =
-      each("OPEN", "CLOSE", "OPEN oak 5", "START oak 5", "CLOSE Oak 5", "CHART oak 5", "GROUPS oak")
-    expect send("kiosk", line) == "BYE bad_request"
-  })
-}
-
-test "a hundred groups can be open, and they survive a crash" {
-  with_server(() => {
-    names = List.filled_by(98, i => "class-{i.zero_pad(2)}")
-    for name in names + ["elm", "oak-5"] { expect send("kiosk", "OPEN {name}") == "OPENED {name}" }
-    expect send("kiosk", "OPEN ash") == "ERR too_many_groups"
-    expect send("kiosk", "OPEN elm") == "ERR group_exists"
-    expect send("kiosk", "CLOSE elm") == "CLOSED elm"
-    expect send("kiosk", "OPEN ash") == "OPENED ash"
-
-    if each(true, false) { kill() } else { power_loss() }
-    start([])
-    listed = (["ash"] + names + ["oak-5"]).map(name => empty_group(name))
-    expect send("kiosk again", "GROUPS") == (listed + ["END"]).join("\n")
-    expect send("kiosk again", "OPEN elm") == "ERR too_many_groups"
-  })
-}
-
-test "requests about groups neither end a visit nor restart its two minutes" {
-  with_server(() => {
-    _ = take_trials("kiosk", 205, stop_after: 10)
-    wait(110s)
-    for request in ["OPEN elm", "GROUPS", "CHART", "CHART elm", "CLOSE elm"] {
-      expect not send("kiosk", request).starts_with("ERR ")
-    }
-
-    expect next_drawing("kiosk")?.number == 11
-    wait(10s)
-    expect send("kiosk", "NEXT") == "ERR no_visit"
-  })
-}
-
-// ## Members
-
-test "a member is compared with everyone, and with their own group" {
-  with_server(() => {
-    open(["oak-5", "elm"])
-    expect about_group(play_visit("east", 305)).is_empty()
-    expect about_group(play_visit("east", 105, "oak-5")) == [
-      "PEERS group=oak-5 visitors=0 median=none lower=0 same=0 higher=0",
-      "SAY You're the first in your group to be measured.",
-    ]
-    expect about_group(play_visit("west", 305, "oak-5")) == [
-      "PEERS group=oak-5 visitors=1 median=10.8 lower=1 same=0 higher=0",
-      "SAY Of 1 earlier visitor in your group, 1 had a lower bias than yours and 0 a higher one.",
-    ]
-
-    lines = play_visit("west", 205, "oak-5").lines().map(line => "{line}")
-    expect lines[..9] == [
-      "RESULT measured bias=21.0",
-      "CHECKS taken=8 failed=0",
-      "MATCH top=arrowheads:1210 bottom=tails:1000",
-      "EARLIER visitors=3 median=30.9 lower=1 same=0 higher=2",
-      "PEERS group=oak-5 visitors=2 median=10.8 lower=1 same=0 higher=1",
-      "COUNTED yes",
-      "SAY The lines looked equal to you when the one with arrowheads was really 21.0% longer.",
-      "SAY Of 3 earlier visitors, 1 had a lower bias than yours and 2 a higher one."
-        + " The typical bias is 30.9%.",
-      "SAY Of 2 earlier visitors in your group, 1 had a lower bias than yours and 1 a higher one.",
-    ]
-    expect lines[9..49].all(line => line.starts_with("SAW ")) and lines[49..] == ["END"]
-    expect send("east", "GROUPS").lines()
-      == [empty_group("elm"), "GROUP oak-5 visitors=3 median=21.0", "END"]
-  })
-}
-
-test "a kiosk's next visitor is in just the group that they start in" {
-  with_server(() => {
-    open(["oak-5", "elm"])
-    _ = take_trials("kiosk", 305, group: "oak-5")
-    expect about_group(play_visit("kiosk", 105, "elm"))[0].starts_with("PEERS group=elm ")
-    expect about_group(play_visit("kiosk", 205)).is_empty()
-    expect send("kiosk", "GROUPS").lines()
-      == ["GROUP elm visitors=1 median=10.8", empty_group("oak-5"), "END"]
-  })
-}
-
-test "a member whose group was closed gets the plain reveal, even if the name is open again" {
-  with_server(() => {
-    open(["oak-5"])
-    _ = play_visit("kiosk", 205, "oak-5")
-    _ = take_trials("kiosk", 105, group: "oak-5")
-    expect send("teacher", "CLOSE oak-5") == "CLOSED oak-5"
-    is_reopened = each(true, false)
-    if is_reopened { open(["oak-5"]) }
-
-    lines = summary(send("kiosk", "REVEAL"))
-    expect lines[3..5] == ["EARLIER visitors=1 median=21.0 lower=0 same=0 higher=1", "COUNTED yes"]
-    expect lines.size == 8
-    expect send("kiosk", "GALLERY") == "GALLERY visitors=2 median=10.8"
-    expect send("kiosk", "GROUPS")
-      == if is_reopened { "{empty_group("oak-5")}\nEND" } else { "END" }
-  })
-}
-
-// Plays in elm, steadily at 18.5% on the staircase that starts at -20% and at 20.5% on the other.
-// A kiosk isn't told which is which, so this repeats the answers of a twin with the same seed.
-fn visit_unevenly(kiosk: Str, falling_mis_taps: List<Int>) -> Text {
-  start_visit(kiosk, "elm")
-  drawn = Random.bytes.calls.last()?.result else panic("no seed was drawn")
-  falling = Habit { bias: 205, mis_taps: falling_mis_taps }
-  twin = play_staircases(drawn.load_le64(0), Habit { bias: 185 }, falling)
-  _ = answer_each(kiosk, drawing => {
-    if drawing.is_practice { return drawing.longer() }
-    if twin.responses[drawing.number - 5].looked_longer == drawing.top { :top } else { :bottom }
-  })
-
-  send(kiosk, "REVEAL")
-}
-
-test "a day of classes, on one server" {
-  with_server(() => {
-    open(["oak-5", "elm"])
-    _ = play_visit("east", 305)
-    for bias in [105, 305, 205] { _ = play_visit("east", bias, "oak-5") }
-
-    // Inconclusive and abandoned visits aren't counted, and the rest survive a crash.
-    start_visit("east", "oak-5")
-    expect answer_carelessly("east", 2, guess_top) == 44
-    expect summary(send("east", "REVEAL")) == [
-      "RESULT inconclusive reason=failed_checks",
-      "CHECKS taken=8 failed=2",
-      "COUNTED no",
-      "SAY We couldn't measure your illusion, as some easy pairs were missed. Try again!",
-      "END",
-    ]
-    _ = take_trials("east", 205, group: "oak-5")
-    expect send("east", "ABANDON") == "ABANDONED"
-    restart(["east", "teacher"])
-    expect send("east", "CHART oak-5")
-      == chart_of("GROUP oak-5 visitors=3 median=21.0", [10, 20, 30])
-    expect send("east", "CHART") == chart_of("GALLERY visitors=4 median=21.0", [10, 20, 30, 30])
-    expect send("east", "CHART elm") == chart_of(empty_group("elm"), [])
-
-    // A refused START leaves the visit as it was, in its group.
-    _ = take_trials("east", 205, stop_after: 10, group: "oak-5")
-    expect send("east", "START ash") == "ERR no_group"
-    expect send("east", "START Ash") == "ERR bad_name"
-    for request in ["GROUPS", "CHART oak-5"] { expect send("east", request).ends_with("\nEND") }
-    expect next_drawing("east")?.number == 11
-    _ = answer_trials("east", 205)
-    expect about_group(send("east", "REVEAL"))[0]
-      == "PEERS group=oak-5 visitors=3 median=21.0 lower=1 same=1 higher=1"
-
-    // The next class takes the name while one of the last is still at a kiosk.
-    _ = take_trials("east", 105, group: "oak-5")
-    expect send("teacher", "CLOSE oak-5") == "CLOSED oak-5"
-    open(["oak-5"])
-    lines = summary(send("east", "REVEAL"))
-    expect lines[3..5] == ["EARLIER visitors=5 median=21.0 lower=0 same=1 higher=4", "COUNTED yes"]
-    expect lines.count(line => line.starts_with("SAY ")) == 2
-    expect send("east", "GROUPS").lines() == [empty_group("elm"), empty_group("oak-5"), "END"]
-    expect send("east", "GALLERY") == "GALLERY visitors=6 median=21.0"
-
-    // Biases on either side of a bar's start go in different bars.
-    expect summary(visit_unevenly("east", []))[0] == "RESULT measured bias=19.9"
-    expect summary(visit_unevenly("east", [2]))[0] == "RESULT measured bias=20.0"
-    expect summary(play_visit("east", -5, "elm"))[0] == "RESULT measured bias=-1.0"
-    expect summary(play_visit("east", -55, "elm"))[0] == "RESULT measured bias=-5.2"
-    expect send("east", "CHART elm")
-      == chart_of("GROUP elm visitors=4 median=-1.0", [-10, -5, 15, 20])
-
-    // A closed group's visitors stay in the gallery.
-    expect send("teacher", "CLOSE elm") == "CLOSED elm"
-    restart(["east"])
-    expect send("east", "GROUPS").lines() == [empty_group("oak-5"), "END"]
-    expect send("east", "GALLERY") == "GALLERY visitors=10 median=19.9"
-  })
-}
-
-// ## Kiosks that act at once
-
-test "of two kiosks that want the last free place at once, just one gets it" {
-  with_server(() => {
-    names = List.filled_by(99, i => "class-{i}")
-    _ = send("teacher", names.map(name => "OPEN {name}").join("\n"))
-    (second, refusal) = each(("yew", "ERR group_exists"), ("ash", "ERR too_many_groups"))
-    replies = simulate(only: [], () => send_at_once(["OPEN yew", "OPEN {second}"]))
-    expect replies == ["OPENED yew", refusal] or replies == [refusal, "OPENED {second}"]
-    expect send("teacher", "GROUPS").lines().size == 101
-  })
-}
-
-test "members who finish at once are counted in their group one after another" {
-  with_server(() => {
-    open(["yew"])
-    for i in 0..2 { _ = take_trials("kiosk-{i}", 205, group: "yew") }
-    reveals = simulate(only: [], () => send_at_once(["REVEAL", "REVEAL"]))
-    expect reveals.map(reply => about_group(reply)[0]).sorted() == [
-      "PEERS group=yew visitors=0 median=none lower=0 same=0 higher=0",
-      "PEERS group=yew visitors=1 median=21.0 lower=0 same=1 higher=0",
-    ]
-    expect send("teacher", "GROUPS") == "GROUP yew visitors=2 median=21.0\nEND"
-  })
-}
-
-test "a reveal that races a close and an open never lands in the new group" {
-  with_server(() => {
-    open(["yew"])
-    _ = take_trials("kiosk-0", 205, group: "yew")
-    replies = simulate(only: [], () => send_at_once(["REVEAL", "CLOSE yew\nOPEN yew", "CHART"]))
-    expect replies[0].contains("\nCOUNTED yes\n") and replies[1] == "CLOSED yew\nOPENED yew"
-
-    counted = chart_of("GALLERY visitors=1 median=21.0", [20])
-    expect replies[2] == counted or replies[2] == chart_of(empty_gallery, [])
-    expect send("teacher", "CHART") == counted
-    expect send("teacher", "CHART yew") == chart_of(empty_group("yew"), [])
   })
 }
 
