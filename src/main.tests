@@ -1,7 +1,7 @@
 // How the server reads lines and ends connections. These run the real main on a simulated network,
 // disk and clock, as do the other scenes, which are in scenes/ by subject.
-import server/scenarios { checkpoint, send_sigterm, wait, write_bytes }
-import ./scenes/client { empty_gallery, receive, send, with_server }
+import server/scenarios { checkpoint, close, send_sigterm, wait, write_bytes }
+import ./scenes/client { empty_gallery, empty_group, open, receive, send, started, with_server }
 
 with scenarios
 
@@ -25,6 +25,26 @@ test "a request may be 256 bytes long, and no longer" {
   with_server(() => {
     expect send("kiosk", "GALLERY".pad_end(256)) == empty_gallery
     expect send("kiosk", "GALLERY".pad_end(257)) == "BYE bad_request"
+  })
+}
+
+test "a line that's cut off by a hang-up isn't run" {
+  with_server(() => {
+    open(["oak", "oak-5"])
+    expect write_bytes("east", "CLOSE oak", 1s).bytes().is_empty()
+    close("east")
+    wait(1s)
+    expect send("west", "GROUPS").lines() == [empty_group("oak"), empty_group("oak-5"), "END"]
+  })
+}
+
+test "white space and leading zeros are ignored, but capitals matter" {
+  with_server(() => {
+    open(["oak-5"])
+    expect send("kiosk", " START\t oak-5 ") == started
+    expect send("kiosk", "ANSWER 01 top").starts_with("FEEDBACK ")
+    reply = write_bytes("kiosk", "next\n", 1s)
+    expect reply.bytes() == "BYE bad_request\n" and reply.is_closed()
   })
 }
 

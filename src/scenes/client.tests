@@ -63,6 +63,10 @@ pub fn summary(reply: Str) -> List<Text> {
   reply.lines().filter(line => not line.starts_with("SAW ")).map(line => "{line}")
 }
 
+pub fn is_counted_at(reply: Str, percent: Str) -> Bool {
+  reply.starts_with("RESULT measured bias={percent}\n") and reply.contains("\nCOUNTED yes\n")
+}
+
 // The lines of a reveal that are about the visitor's group.
 pub fn about_group(reply: Str) -> List<Text> {
   expect reply.ends_with("\nEND")

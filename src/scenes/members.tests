@@ -1,10 +1,10 @@
 // Visitors who start in a group.
-import server/scenarios
+import server/scenarios { wait }
 import ../visitors { guess_top, Habit, play_staircases }
 import ./client {
   about_group, answer_carelessly, answer_each, answer_trials, chart_of, empty_gallery, empty_group,
-  next_drawing, open, play_visit, restart, send, send_at_once, start_visit, summary, take_trials,
-  with_server,
+  is_counted_at, next_drawing, open, play_visit, restart, send, send_at_once, start_visit, summary,
+  take_trials, with_server,
 }
 
 with scenarios
@@ -49,6 +49,24 @@ test "a kiosk's next visitor is in just the group that they start in" {
     expect about_group(play_visit("kiosk", 205)).is_empty()
     expect send("kiosk", "GROUPS").lines()
       == ["GROUP elm visitors=1 median=10.8", empty_group("oak-5"), "END"]
+  })
+}
+
+test "a member who abandons or walks away leaves no group behind for the next visitor" {
+  with_server(() => {
+    open(["oak-5"])
+    for kiosk in ["east", "west"] { _ = take_trials(kiosk, 305, group: "oak-5") }
+    expect send("east", "ABANDON") == "ABANDONED"
+    wait(121s)
+    expect send("west", "REVEAL") == "ERR no_visit"
+
+    for kiosk in ["east", "west"] {
+      reply = play_visit(kiosk, 205)
+      expect is_counted_at(reply, "21.0") and about_group(reply).is_empty()
+    }
+
+    expect send("east", "GALLERY") == "GALLERY visitors=2 median=21.0"
+    expect send("east", "GROUPS").lines() == [empty_group("oak-5"), "END"]
   })
 }
 

@@ -3,8 +3,8 @@
 import tasks
 import server/scenarios { close, send_sigterm, set_disk_fault, wait }
 import ./client {
-  answer_each, answer_trials, empty_gallery, empty_group, got_it, next_drawing, open, receive, send,
-  start_visit, summary, take_trials, with_server,
+  answer_each, answer_trials, empty_gallery, empty_group, got_it, is_counted_at, next_drawing, open,
+  receive, send, start_visit, summary, take_trials, with_server,
 }
 
 with scenarios
@@ -81,6 +81,18 @@ test "a visitor whose save is cut short by a shutdown still gets their reveal" {
   })
 }
 
+test "an OPEN or a CLOSE that is cut short by a shutdown is UNSURE" {
+  with_server(() => {
+    open(["elm"])
+    set_disk_fault(:slow(30s))
+    (request, name) = each(("OPEN", "ash"), ("CLOSE", "elm"))
+    expect send("kiosk", "{request} {name}", timeout: 5s) == ""
+
+    send_sigterm()
+    expect receive("kiosk").lines() == ["UNSURE {name}", "BYE shutdown"]
+  })
+}
+
 // ## The two minutes
 
 data SlowSave {
@@ -128,10 +140,6 @@ fn take_trials_at_pace(kiosk: Str, bias: Int, pace: Duration) {
   })
 
   expect feedback.all(line => line.starts_with("FEEDBACK "))
-}
-
-fn is_counted_at(reply: Str, percent: Str) -> Bool {
-  reply.starts_with("RESULT measured bias={percent}\n") and reply.contains("\nCOUNTED yes\n")
 }
 
 test "a visitor who keeps answering keeps their visit, however long another's reveal takes" {
