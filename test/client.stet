@@ -4,7 +4,11 @@ import net
 import streams
 
 // Each port's server has its own data.
-pub fn start_server(port: net.Port, max_files: Int? = none) -> exec.Child {
+pub fn start_server(
+  port: net.Port,
+  max_files: Int? = none,
+  is_data_there: Bool = false,
+) -> exec.Child {
   program = Env.get("PROGRAM") else panic("PROGRAM isn't set")
   address = "127.0.0.1:{port}"
   folder = "data-{port}"
@@ -21,8 +25,12 @@ pub fn start_server(port: net.Port, max_files: Int? = none) -> exec.Child {
     exec.any_program(program, ["--listen", address, "--data", folder])
   }
 
-  :started(server) = exec.start(command, exec.Start { output: :pipe, error: :inherit })
-    else panic("the server didn't start")
+  var options = exec.Start { output: :pipe, error: :inherit }
+  if is_data_there {
+    options.settings.push(exec.EnvVar { name: "DATA_THERE", value: "1" })
+  }
+
+  :started(server) = exec.start(command, options) else panic("the server didn't start")
   if Exec.stream(server, :output)?.next() is none { panic("the server didn't start") }
   server
 }
