@@ -2,7 +2,8 @@
 // just forgetting it.
 import ./group { Membership }
 import ./refusal { Refusal }
-import ./visit { Feedback, Outcome, Place, Trial, Visit }
+import ./trial { Place, Trial }
+import ./visit { Feedback, Outcome, Visit }
 
 // A visitor who gives no answer for this long has walked away, and whoever comes next mustn't
 // finish their visit.

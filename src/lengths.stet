@@ -31,3 +31,32 @@ expect as_percent(214) == "21.4"
 expect as_percent(0) == "0.0"
 expect as_percent(-5) == "-0.5"
 expect as_percent(-400) == "-40.0"
+
+// ## Pairs of lines
+
+// The true lengths of two lines.
+pub data Pair { arrowheads: Int, tails: Int }
+
+pub fn Pair.length(self, figure: Figure) -> Int {
+  claim result == match figure {
+    :arrowheads => @arrowheads
+    :tails => @tails
+  }
+
+  if figure is :arrowheads { @arrowheads } else { @tails }
+}
+
+pub fn pair_differing_by(difference: Difference) -> Pair {
+  Pair { arrowheads: reference_length + difference, tails: reference_length }
+}
+
+// An obvious pair differs by far more than any bias that a staircase can reach.
+const obviously_long = 1_800
+const obviously_short = 600
+
+pub fn obvious_pair(longer: Figure) -> Pair {
+  match longer {
+    :arrowheads => Pair { arrowheads: obviously_long, tails: obviously_short }
+    :tails => Pair { arrowheads: obviously_short, tails: obviously_long }
+  }
+}

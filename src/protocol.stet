@@ -1,6 +1,6 @@
 // Parses a kiosk's line into a request. README.md describes the protocol.
 import ./group { Name }
-import ./visit { Place }
+import ./trial { Place }
 
 pub type Request =
   | start(Name?)

@@ -6,7 +6,8 @@ import ./lengths { as_percent, Bias }
 import ./plan { max_trials, min_trials, practice_trials, Purpose }
 import ./refusal { Refusal }
 import ./saver { Saved }
-import ./visit { Feedback, Place, Trial }
+import ./trial { Place, Trial }
+import ./visit { Feedback }
 
 pub fn started() -> Text {
   "STARTED practice={practice_trials} min_trials={min_trials} max_trials={max_trials}"

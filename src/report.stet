@@ -1,10 +1,11 @@
 // Words the reveal. Its SAY lines are for the visitor to read, and the rest are for the kiosk.
 import ./gallery { Comparison }
-import ./lengths { as_percent, Bias }
+import ./lengths { as_percent, Bias, pair_differing_by }
 import ./replies
 import ./saver { Entry }
 import ./state { Standing }
-import ./visit { Doubt, pair_differing_by, Place, Response, Visit }
+import ./trial { Place }
+import ./visit { Doubt, Response, Visit }
 
 pub fn measured(played: Visit, bias: Bias, entry: Entry) -> Text {
   pair = pair_differing_by(bias)

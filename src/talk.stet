@@ -10,7 +10,8 @@ import ./replies
 import ./report
 import ./saver { close_group, enter_gallery, Entry, latest_saved, open_group }
 import ./stalls { read_clock }
-import ./visit { Doubt, Feedback, Place, Visit }
+import ./trial { Place }
+import ./visit { Doubt, Feedback, Visit }
 
 const max_line_size = 256
 

@@ -1,12 +1,9 @@
 // One visitor's way through the trials. Nothing here waits or saves anything.
-import ./lengths { Bias, Difference, Figure, max_difference, min_difference, reference_length }
-import ./plan { min_trials, Purpose, Slot, Track }
+import ./lengths { Bias, Figure, max_difference, min_difference, obvious_pair, pair_differing_by }
+import ./plan { min_trials, Slot, Track }
 import ./refusal { Refusal }
 import ./staircase { Staircase }
-
-// An obvious pair differs by far more than any bias that a staircase can reach.
-const obviously_long = 1_800
-const obviously_short = 600
+import ./trial { Place, Trial }
 
 const max_failed_checks = 1
 
@@ -15,40 +12,6 @@ const max_pushes = 1
 
 // The two staircases' estimates may be 12 points apart, and no more.
 const max_disagreement = 120
-
-pub type Place = top | bottom
-
-// The true lengths of two lines.
-pub data Pair { arrowheads: Int, tails: Int }
-
-pub fn Pair.length(self, figure: Figure) -> Int {
-  claim result == match figure {
-    :arrowheads => @arrowheads
-    :tails => @tails
-  }
-
-  if figure is :arrowheads { @arrowheads } else { @tails }
-}
-
-pub fn pair_differing_by(difference: Difference) -> Pair {
-  Pair { arrowheads: reference_length + difference, tails: reference_length }
-}
-
-fn obvious_pair(longer: Figure) -> Pair {
-  match longer {
-    :arrowheads => Pair { arrowheads: obviously_long, tails: obviously_short }
-    :tails => Pair { arrowheads: obviously_short, tails: obviously_long }
-  }
-}
-
-// Trials are numbered from 1.
-pub data Trial { number: Int, purpose: Purpose, top: Figure, pair: Pair }
-
-pub fn Trial.figure_at(self, place: Place) -> Figure {
-  claim (result == @top) == (place is :top)
-
-  if place is :top { @top } else { @top.other() }
-}
 
 pub data Response { trial: Trial, looked_longer: Figure }
 

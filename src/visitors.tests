@@ -1,7 +1,8 @@
 // Simulated visitors, for the other tests.
 import random
-import ./lengths { Figure }
-import ./visit { Pair, Place, Trial, Visit }
+import ./lengths { Figure, Pair }
+import ./trial { Place, Trial }
+import ./visit { Visit }
 
 // ## What a visitor sees
 

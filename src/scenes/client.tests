@@ -2,9 +2,9 @@
 // clock, and talks to it as kiosks would.
 import tasks
 import server/scenarios { close, kill, start, write_bytes }
-import ../lengths { Figure }
+import ../lengths { Figure, Pair }
 import ../main
-import ../visit { Pair, Place }
+import ../trial { Place }
 import ../visitors { Careless, Drawing }
 
 // ## The server and its connections

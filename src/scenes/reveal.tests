@@ -1,7 +1,7 @@
 // What a visitor is told at the end.
 import server/scenarios { send_sigterm, start }
 import ../lengths { Figure }
-import ../visit { Place }
+import ../trial { Place }
 import ../visitors { guess_top, Pusher }
 import ./client {
   answer_carelessly, answer_each, empty_gallery, empty_group, lines_of, next_drawing, open,
