@@ -1,17 +1,12 @@
-// One visitor's way through the trials. Nothing here waits or saves anything.
+// One visitor's way through the trials, which outcome.stet then judges. Nothing here waits or saves
+// anything.
+part outcome
+
 import ./lengths { Bias, Figure, max_difference, min_difference, obvious_pair, pair_differing_by }
 import ./plan { min_trials, Slot, Track }
 import ./refusal { Refusal }
 import ./staircase { Staircase }
 import ./trial { Place, Trial }
-
-const max_failed_checks = 1
-
-// One push past an end of the range may be a slip. More say that the visitor's bias is beyond it.
-const max_pushes = 1
-
-// The two staircases' estimates may be 12 points apart, and no more.
-const max_disagreement = 120
 
 pub data Response { trial: Trial, looked_longer: Figure }
 
@@ -44,17 +39,7 @@ pub type Visit {
     if @is_steady_on(:falling, bias) { @falling.closes_in_on(bias) }
   }
 
-// Whether a steady visitor with this bias could have given every staircase's answer so far.
-spec fn Visit.is_steady_at(self, bias: Int) -> Bool {
-  every response in @responses {
-    pair = response.trial.pair
-    if response.trial.purpose is :staircase(_) {
-      staircase.is_steady(bias, pair.arrowheads - pair.tails, response.looked_longer)
-    }
-  }
-}
-
-// The same, for just one staircase's answers.
+// Whether a steady visitor with this bias could have given this staircase's answers so far.
 spec fn Visit.is_steady_on(self, track: Track, bias: Int) -> Bool {
   every response in @responses {
     pair = response.trial.pair
@@ -180,118 +165,4 @@ fn recorded(staircase: Staircase, looked_longer: Figure) -> Staircase {
   var next = copy staircase
   next.record(looked_longer)
   next
-}
-
-// ## The result
-
-// Only a finished visit can make one of these, and the gallery accepts nothing else.
-pub type Measurement { pub readonly bias: Bias }
-
-pub type Doubt =
-  | failed_checks  // The visitor picked the obviously shorter line too often.
-  | unsettled      // A staircase didn't reverse often enough, or the bias seems out of range.
-  | inconsistent   // The staircases' estimates are too far apart.
-
-pub type Outcome = measured(Measurement) | inconclusive(Doubt)
-
-pub fn Visit.checks_taken(self) -> Int {
-  @responses.count(response => response.trial.purpose is :check(_))
-}
-
-pub fn Visit.checks_failed(self) -> Int { @responses.count(response => response.fails_check()) }
-
-fn Response.fails_check(self) -> Bool {
-  @trial.purpose is :check(_)
-    and @trial.pair.length(@looked_longer) < @trial.pair.length(@looked_longer.other())
-}
-
-// Whether the answer asks for a difference beyond the range, which its staircase can't show.
-fn Response.pushes_past_end(self) -> Bool {
-  end = if @looked_longer is :tails { max_difference } else { min_difference }
-  @trial.purpose is :staircase(_) and @trial.pair.arrowheads - @trial.pair.tails == end
-}
-
-// This is none until the last trial has been answered.
-pub fn Visit.outcome(self) -> Outcome? {
-  claim (result is none) == (@trial() is not none)
-
-  // Nobody gets an outcome without having had all eight checks.
-  claim result is none or @responses.count(response => response.trial.purpose is :check(_)) == 8
-
-  spec is_careless = @responses.count(response => picked_shorter_in_check(response)) >= 2
-  spec is_out_of_range = @responses.count(response => points_out_of_range(response)) >= 2
-
-  claim if result is some(outcome) {
-    match outcome {
-      :inconclusive(:failed_checks) => is_careless
-      :inconclusive(:unsettled) => not is_careless
-        and (is_out_of_range or @rising.reversals.size < 6 or @falling.reversals.size < 6)
-      :inconclusive(:inconsistent) => not is_careless
-        and not is_out_of_range
-        and @rising.estimate() is some(one)
-        and @falling.estimate() is some(other)
-        and (one - other).abs() > 120
-      :measured(measurement) => not is_careless
-        and not is_out_of_range
-        and @rising.estimate() is some(one)
-        and @falling.estimate() is some(other)
-        and (one - other).abs() <= 120
-        and measurement.bias == (one + other) / 2
-    }
-  }
-
-  // A steady visitor is never given a bias that's more than 2 points from their real one.
-  claim every bias: Bias {
-    if @is_steady_at(bias) and result is some(:measured(found)) { (found.bias - bias).abs() <= 20 }
-  }
-
-  // The rule about pushes never costs a steady visitor from -39.9% to +79.9% their result.
-  claim every bias in -399..=799 {
-    if @is_steady_at(bias) and result is some(:inconclusive(:unsettled)) {
-      @rising.reversals.size < 6 or @falling.reversals.size < 6
-    }
-  }
-
-  // A steady visitor is never called inconsistent, even if their bias is out of range.
-  claim every bias: Int {
-    if @is_steady_at(bias) { result is not some(:inconclusive(:inconsistent)) }
-  }
-
-  // However badly one staircase goes, it can't drag the result over 8 points from a bias that the
-  // other was answered steadily at.
-  claim every bias: Bias {
-    if result is some(:measured(found))
-        and (@is_steady_on(:rising, bias) or @is_steady_on(:falling, bias)) {
-      (found.bias - bias).abs() <= 80
-    }
-  }
-
-  if @trial() is not none { return none }
-  if @checks_failed() > max_failed_checks { return :inconclusive(:failed_checks) }
-
-  pushes = @responses.count(response => response.pushes_past_end())
-  if pushes > max_pushes { return :inconclusive(:unsettled) }
-
-  rising = @rising.estimate() else return :inconclusive(:unsettled)
-  falling = @falling.estimate() else return :inconclusive(:unsettled)
-  if (rising - falling).abs() > max_disagreement { return :inconclusive(:inconsistent) }
-
-  :measured(Measurement { bias: (rising + falling) / 2 })
-}
-
-spec fn picked_shorter_in_check(response: Response) -> Bool {
-  pair = response.trial.pair
-  response.trial.purpose is :check(_) and match response.looked_longer {
-    :arrowheads => pair.arrowheads < pair.tails
-    :tails => pair.tails < pair.arrowheads
-  }
-}
-
-// Whether the answer says that the lines would look equal only beyond +80% or -40%.
-spec fn points_out_of_range(response: Response) -> Bool {
-  pair = response.trial.pair
-  response.trial.purpose is :staircase(_) and match response.looked_longer {
-    :tails => pair.arrowheads - pair.tails == 800
-    :arrowheads => pair.arrowheads - pair.tails == -400
-  }
 }
