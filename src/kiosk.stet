@@ -9,80 +9,83 @@ import ./visit { Feedback, Outcome, Visit }
 // finish their visit.
 const patience = 2m
 
-pub type Kiosk {
-  pub readonly visit: Visit? = none,
-  pub readonly membership: Membership? = none,  // The group that the latest visit started in.
-  pub readonly now: MonotonicTime,
-
-  // How long the visitor has had since START or their latest answer, not counting the time that the
-  // kiosk spent waiting for replies.
-  pub readonly idle: Duration = 0s,
+// All that a kiosk knows of whoever is at it. It ends with their visit.
+pub data Visitor {
+  visit: Visit,
+  membership: Membership?,  // The group that they started in.
+  idle: Duration = 0s,      // How long their turns have taken since START or their latest answer.
 }
-  // No kiosk holds a visit whose visitor has had two minutes to answer.
-  claim @visit is none or @idle < 2m
+
+// The visitor and the server take turns. It's the visitor's turn until a request arrives, and then
+// the server's until the reply is ready. Every time here is from `stalls.read_clock`, which stands
+// still while the whole server does, so don't compare one with `Clock.monotonic`.
+pub type Kiosk { pub readonly visitor: Visitor? = none, pub readonly turn_began: MonotonicTime }
+  // No kiosk holds a visitor who has had two minutes to answer.
+  claim if @visitor is some(held) { held.idle < 2m }
 
 pub fn Kiosk.new(now: MonotonicTime) -> Kiosk {
-  claim result.visit is none
+  claim result.visitor is none
 
-  Kiosk { now }
+  Kiosk { turn_began: now }
 }
 
-// Call this before each request. The time since the last reply was the visitor's.
-pub fn Kiosk.advance_to(edit self, now: MonotonicTime) {
-  claim @now == now and @idle == old @idle + (now - old @now) and @membership == old @membership
-  claim if @idle < 2m { @visit == old @visit } else { @visit is none }
+// Call this before each request.
+pub fn Kiosk.end_visitor_turn(edit self, now: MonotonicTime) {
+  spec turn = now - old @turn_began
 
-  idle = @idle + (now - @now)
-  if idle >= patience { @abandon() }
-  @idle = idle
-  @now = now
+  claim @turn_began == now
+  claim if old @visitor is some(was) and was.idle + turn < 2m {
+    @visitor == Visitor { ..was, idle: was.idle + turn }
+  } else {
+    @visitor is none
+  }
+
+  if edit @visitor is some(visitor) {
+    visitor.idle += now - @turn_began
+    if visitor.idle >= patience { @visitor = none }
+  }
+
+  @turn_began = now
 }
 
-// Call this once the reply is ready. The time since the request was the server's.
-pub fn Kiosk.skip_to(edit self, now: MonotonicTime) {
-  claim identical(self, Kiosk { ..old self, now })
+// Call this once the reply is ready. However long that took, none of it was the visitor's time.
+pub fn Kiosk.end_server_turn(edit self, now: MonotonicTime) {
+  claim identical(self, Kiosk { ..old self, turn_began: now })
 
-  @now = now
+  @turn_began = now
 }
 
 // This abandons any visit that was under way.
 pub fn Kiosk.start(edit self, seed: u64, take membership: Membership?) {
-  @visit = Visit(seed)
-  @membership = membership
-  @idle = 0s
+  @visitor = Visitor { visit: Visit(seed), membership }
 }
 
-pub fn Kiosk.abandon(edit self) { @visit = none }
+pub fn Kiosk.abandon(edit self) { @visitor = none }
 
 pub fn Kiosk.trial(self) -> Trial? {
-  current = @visit else fail Refusal.no_visit
-  current.trial()
+  visitor = @visitor else fail Refusal.no_visit
+  visitor.visit.trial()
 }
 
 pub fn Kiosk.answer(edit self, number: Int, place: Place) -> Feedback {
-  edit current = @visit else fail Refusal.no_visit
-  feedback = current.answer(number, place)
-  @idle = 0s
+  edit visitor = @visitor else fail Refusal.no_visit
+  feedback = visitor.visit.answer(number, place)
+  visitor.idle = 0s
   feedback
 }
 
-pub data Finished { visit: Visit, outcome: Outcome, membership: Membership? }
-
-// Hands over the visit for its reveal.
-pub fn Kiosk.finish(edit self) -> Finished {
-  // It's handed over exactly when all of its trials are answered, and can't be handed over again.
-  claim succeeds == (old @visit is some(played) and played.trial() is none)
+// Hands over the visitor for their reveal.
+pub fn Kiosk.finish(edit self) -> (Visitor, Outcome) {
+  // They're handed over exactly when all of their trials are answered, and only once.
+  claim succeeds == (old @visitor is some(was) and was.visit.trial() is none)
   claim if succeeds {
-    old @visit == result.visit
-      and result.visit.outcome() == result.outcome
-      and @visit is none
-      and result.membership == old @membership
+    old @visitor == result.0 and result.0.visit.outcome() == result.1 and @visitor is none
   } else {
     identical(self, old self)
   }
 
-  current = @visit else fail Refusal.no_visit
-  outcome = current.outcome() else fail Refusal.unfinished
-  @visit = none
-  Finished { visit: current, outcome, membership: @membership }
+  visitor = @visitor else fail Refusal.no_visit
+  outcome = visitor.visit.outcome() else fail Refusal.unfinished
+  @visitor = none
+  (visitor, outcome)
 }

@@ -19,7 +19,7 @@ import ./talk
 claim before enter_gallery(measurement, membership) inside talk.respond {
   not enter_gallery called
     and any Kiosk.finish(_) returned finished {
-      finished.outcome == :measured(measurement) and finished.membership == membership
+      finished.1 == :measured(measurement) and finished.0.membership == membership
     }
 }
 

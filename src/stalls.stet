@@ -10,23 +10,23 @@ const max_gap = 1s
 
 pub locked port Stalls = Watch { check, begin_save, end_save }
 
-pub type Watch { checked: MonotonicTime, waiting_saves: Int = 0, stalled: Duration = 0s }
+pub type Watch { checked: MonotonicTime, waiting_saves: Int = 0, time_in_stalls: Duration = 0s }
 
 pub fn Watch.new(now: MonotonicTime) -> Watch { Watch { checked: now } }
 
 // Returns how long all of the stalls so far have taken.
 fn Watch.check(edit self, now: MonotonicTime) -> Duration {
-  claim result == @stalled and @checked == now and @waiting_saves == old @waiting_saves
+  claim result == @time_in_stalls and @checked == now and @waiting_saves == old @waiting_saves
   claim if @waiting_saves > 0 and now - old @checked > 1s {
-    @stalled == old @stalled + (now - old @checked)
+    @time_in_stalls == old @time_in_stalls + (now - old @checked)
   } else {
-    @stalled == old @stalled
+    @time_in_stalls == old @time_in_stalls
   }
 
   gap = now - @checked
-  if @waiting_saves > 0 and gap > max_gap { @stalled += gap }
+  if @waiting_saves > 0 and gap > max_gap { @time_in_stalls += gap }
   @checked = now
-  @stalled
+  @time_in_stalls
 }
 
 fn Watch.begin_save(edit self, now: MonotonicTime) {
@@ -42,17 +42,17 @@ fn Watch.end_save(edit self, now: MonotonicTime) {
 // The time by a clock that stands still during a stall.
 pub fn read_clock() -> MonotonicTime {
   claim last Clock.monotonic returned now
-    and last Stalls.check(now) returned stalled
-    and result == now - stalled
+    and last Stalls.check(now) returned time_in_stalls
+    and result == now - time_in_stalls
 
   now = Clock.monotonic()
   now - Stalls.check(now)
 }
 
 // This has a cleanup, or a connection that was stopped in a save would leave it waiting forever.
-unique type WaitingSave {} cleanup end_save()
+unique type WaitingSave {} cleanup stop_waiting()
 
-fn end_save() { Stalls.end_save(Clock.monotonic()) }
+fn stop_waiting() { Stalls.end_save(Clock.monotonic()) }
 
 pub fn watch_during<R>(save: fn() -> R) -> R {
   Stalls.begin_save(Clock.monotonic())

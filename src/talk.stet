@@ -26,18 +26,18 @@ pub fn handle_connection(edit connection: listener.Connection) {
   // Every request is handled at a time that was read after its line arrived.
   claim before respond(asked, _) {
     last read_clock returned now
-      and asked.now == now
+      and asked.turn_began == now
       and after listener.Connection.read_line(_, _) returned _ { read_clock called }
   }
 
   // The visitor's time starts again from a reading that was taken after the last reply was ready,
   // so however long that took, none of it is theirs.
-  claim before Kiosk.advance_to(_, _) {
-    (after respond(_, _) returned _ { Kiosk.skip_to called })
-      and after respond(_, _) failed _ { Kiosk.skip_to called }
+  claim before Kiosk.end_visitor_turn(_, _) {
+    (after respond(_, _) returned _ { Kiosk.end_server_turn called })
+      and after respond(_, _) failed _ { Kiosk.end_server_turn called }
   }
 
-  claim before Kiosk.skip_to(_, resumed) {
+  claim before Kiosk.end_server_turn(_, resumed) {
     last read_clock returned now
       and resumed == now
       and (after respond(_, _) returned _ { read_clock called })
@@ -86,9 +86,9 @@ pub fn handle_connection(edit connection: listener.Connection) {
 
     // A bad line closes the connection, since the client may be speaking some other protocol.
     request = protocol.parse(line) else return connection.send("BYE bad_request\n")
-    kiosk.advance_to(read_clock())
+    kiosk.end_visitor_turn(read_clock())
     reply = respond(edit kiosk, request) catch reason { replies.refused(reason) }
-    kiosk.skip_to(read_clock())
+    kiosk.end_server_turn(read_clock())
     connection.send("{reply}\n")
 
     // `send` holds a reply back if another request has arrived, and that one may wait for the disk.
@@ -103,20 +103,25 @@ fn respond(edit kiosk: Kiosk, request: Request) -> Text {
   }
 
   // ABANDON ends the visit, and START puts one with no answers and no misses in its place.
-  claim if request is :abandon { succeeds and kiosk.visit is none }
+  claim if request is :abandon { succeeds and kiosk.visitor is none }
   claim if request is :start(none) { succeeds }
   claim if succeeds and request is :start(_) {
-    kiosk.visit is some(fresh)
+    kiosk.visitor?.visit is some(fresh)
       and fresh.answered == 0
       and fresh.responses.is_empty()
       and not fresh.has_missed
   }
 
   // A visit is in the group that its own START named, as that was then, and otherwise in none.
-  claim if request is :start(none) { kiosk.membership is none }
-  claim if request is not :start(_) { kiosk.membership == old kiosk.membership }
+  claim if request is :start(none) { kiosk.visitor is some(fresh) and fresh.membership is none }
+  claim if request is not :start(_) and kiosk.visitor is some(held) {
+    old kiosk.visitor is some(was) and held.membership == was.membership
+  }
+
   claim if succeeds and request is :start(some(name)) {
-    any latest_saved() returned saved { kiosk.membership == saved.join(name) }
+    any latest_saved() returned saved {
+      kiosk.visitor is some(fresh) and fresh.membership == saved.join(name)
+    }
   }
 
   // A group can be joined or charted just when it's open.
@@ -141,25 +146,27 @@ fn respond(edit kiosk: Kiosk, request: Request) -> Text {
 
   // Each visit is shuffled by 64 random bits that were drawn for it.
   claim if succeeds and request is :start(_) {
-    any Random.bytes(size) returned drawn { size == 8 and kiosk.visit == Visit(drawn.load_le64(0)) }
+    any Random.bytes(size) returned drawn {
+      size == 8 and kiosk.visitor?.visit == Visit(drawn.load_le64(0))
+    }
   }
 
   // A request that needs a visit is refused without one.
-  claim if old kiosk.visit is none and request is :next | :answer(_, _) | :reveal_result {
+  claim if old kiosk.visitor is none and request is :next | :answer(_, _) | :reveal_result {
     fails Refusal.no_visit
   }
 
   // A visit can always be carried on, and the gallery can always be read.
   claim if request is :gallery | :chart(none) | :groups
-      or (request is :next and old kiosk.visit is not none) {
+      or (request is :next and old kiosk.visitor is not none) {
     succeeds
   }
 
   // An answer to the current trial is always accepted, and reaches the visit as it was given.
-  claim if request is :answer(number, place) and old kiosk.visit is some(played) {
+  claim if request is :answer(number, place) and (old kiosk).visitor?.visit is some(played) {
     if played.trial()?.number == number {
       succeeds
-        and kiosk.visit == answered(played, number, place).0
+        and kiosk.visitor?.visit == answered(played, number, place).0
         and result == replies.feedback(answered(played, number, place).1)
     } else {
       fails Refusal.wrong_trial
@@ -167,25 +174,31 @@ fn respond(edit kiosk: Kiosk, request: Request) -> Text {
   }
 
   // A visit that has ended doesn't come back.
-  claim if old kiosk.visit is none and request is not :start(_) { kiosk.visit is none }
+  claim if old kiosk.visitor is none and request is not :start(_) { kiosk.visitor is none }
 
   // START and an accepted answer restart the two minutes, and nothing else does.
-  claim kiosk.idle
-    == if succeeds and request is :start(_) | :answer(_, _) { 0s } else { old kiosk.idle }
+  claim if kiosk.visitor is some(held) {
+    if succeeds and request is :start(_) | :answer(_, _) {
+      held.idle == 0s
+    } else {
+      (old kiosk).visitor?.idle == held.idle
+    }
+  }
 
   // Only REVEAL enters a visitor, and only with the result of the visit that the kiosk still held.
   claim before enter_gallery(measurement, membership) {
     request is :reveal_result
-      and (old kiosk).visit?.outcome() == :measured(measurement)
-      and membership == old kiosk.membership
+      and old kiosk.visitor is some(was)
+      and was.visit.outcome() == :measured(measurement)
+      and membership == was.membership
   }
 
   // A finished visit's REVEAL is always accepted. It ends the visit, enters any bias, and reports
   // that same bias with what the gallery said.
   claim if request is :reveal_result
-      and old kiosk.visit is some(played)
+      and (old kiosk).visitor?.visit is some(played)
       and played.outcome() is some(outcome) {
-    succeeds and kiosk.visit is none and match outcome {
+    succeeds and kiosk.visitor is none and match outcome {
       :inconclusive(doubt) => result == report.inconclusive(played, doubt)
       :measured(measurement) => any enter_gallery(_, _) returned entry {
         result == report.measured(played, measurement.bias, entry)
@@ -202,7 +215,9 @@ fn respond(edit kiosk: Kiosk, request: Request) -> Text {
   }
 
   // After practice it's always the same one, so it doesn't say whether the answer was right.
-  claim if succeeds and request is :answer(_, _) and (old kiosk).visit?.trial() is some(asked) {
+  claim if succeeds
+      and request is :answer(_, _)
+      and (old kiosk).visitor?.visit.trial() is some(asked) {
     asked.purpose is :practice(_) or result == "FEEDBACK recorded Got it."
   }
 
@@ -210,7 +225,7 @@ fn respond(edit kiosk: Kiosk, request: Request) -> Text {
   // before in the visit that this kiosk holds.
   claim if succeeds
       and request is :answer(_, place)
-      and old kiosk.visit is some(played)
+      and (old kiosk).visitor?.visit is some(played)
       and played.trial() is some(asked) {
     spec picked = asked.figure_at(place)
     spec is_shorter = asked.pair.length(picked) < asked.pair.length(picked.other())
@@ -222,13 +237,13 @@ fn respond(edit kiosk: Kiosk, request: Request) -> Text {
   claim if succeeds {
     match request {
       :start(_) => result == replies.started()
-      :next => if kiosk.visit?.trial() is some(trial) {
+      :next => if kiosk.visitor?.visit.trial() is some(trial) {
         result == replies.drawing(trial)
       } else {
         result == "DONE"
       }
       :answer(_, _) => not result.bytes.any(byte => byte.is_digit())
-      :reveal_result => (old kiosk).visit is some(played) and played.trial() is none
+      :reveal_result => (old kiosk).visitor?.visit is some(played) and played.trial() is none
       :abandon => result == "ABANDONED"
       :gallery => any latest_saved() returned saved {
         result == replies.statistics(saved.gallery())
@@ -301,13 +316,13 @@ pub proof fn reminders_change_nothing(one: Visit, other: Visit, place: Place, ot
 }
 
 fn reveal_result(edit kiosk: Kiosk) -> Text {
-  finished = kiosk.finish()
-  match finished.outcome {
+  (visitor, outcome) = kiosk.finish()
+  match outcome {
     :measured(measurement) => {
-      entry = enter_gallery(measurement, finished.membership)
-      report.measured(finished.visit, measurement.bias, entry)
+      entry = enter_gallery(measurement, visitor.membership)
+      report.measured(visitor.visit, measurement.bias, entry)
     }
-    :inconclusive(doubt) => report.inconclusive(finished.visit, doubt)
+    :inconclusive(doubt) => report.inconclusive(visitor.visit, doubt)
   }
 }
 
