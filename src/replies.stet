@@ -7,7 +7,7 @@ import ./plan { max_trials, min_trials, practice_trials, Purpose }
 import ./refusal { Refusal }
 import ./saver { Saved }
 import ./trial { Place, Trial }
-import ./visit { Feedback }
+import ./visit { Feedback, Visit }
 
 pub fn started() -> Text {
   "STARTED practice={practice_trials} min_trials={min_trials} max_trials={max_trials}"
@@ -51,6 +51,27 @@ pub table feedback(kind: Feedback) -> Str {
   :wrong       => "FEEDBACK wrong Not quite. Compare just the lines, and ignore their ends."
   :wrong_again => "FEEDBACK wrong That was the shorter line. Take your time, and tap the longer one."
   :recorded    => "FEEDBACK recorded Got it."
+}
+
+// What the reply to an accepted answer may say. `respond` claims that this is the reply it gives.
+pub proof fn feedback_gives_nothing_away(played: Visit, asked: Trial, place: Place) {
+  require played.trial() == asked
+
+  spec reply = feedback(played.after_answer(asked.number, place).1)
+
+  // It has no digit, so it can't give a length.
+  claim not reply.bytes.any(byte => byte.is_digit())
+
+  // After practice it's always the same, so it doesn't say whether the answer was right.
+  claim asked.purpose is :practice(_) or reply == "FEEDBACK recorded Got it."
+
+  // The reminder goes just to someone who picks the shorter line in practice, and has done so
+  // before in this visit.
+  spec picked = asked.figure_at(place)
+  spec is_shorter = asked.pair.length(picked) < asked.pair.length(picked.other())
+  claim (reply
+      == "FEEDBACK wrong That was the shorter line. Take your time, and tap the longer one.")
+    == (asked.number <= 4 and is_shorter and played.has_missed)
 }
 
 pub fn refused(reason: Refusal) -> Text { "ERR {reason.name}" }

@@ -36,6 +36,15 @@ pub fn inconclusive(played: Visit, doubt: Doubt) -> Text {
   ])
 }
 
+// Being reminded never changes a visitor's reveal.
+pub proof fn reminders_are_not_reported(one: Visit, other: Visit) {
+  require one.is_alike(other)
+  claim every doubt: Doubt { inconclusive(one, doubt) == inconclusive(other, doubt) }
+  claim every bias: Bias, entry: Entry {
+    measured(one, bias, entry) == measured(other, bias, entry)
+  }
+}
+
 fn ending_with_trials(played: Visit, summary: List<Text>) -> Text {
   (summary + played.responses.map(response => seen(response)) + ["END"]).join("\n")
 }

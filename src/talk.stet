@@ -3,15 +3,13 @@ import net
 import server/listener
 import server/saved_state
 import ./kiosk { Kiosk }
-import ./lengths { Bias }
 import ./protocol { Request }
 import ./refusal { Refusal }
 import ./replies
 import ./report
-import ./saver { close_group, enter_gallery, Entry, latest_saved, open_group }
+import ./saver { close_group, enter_gallery, latest_saved, open_group }
 import ./stalls { read_clock }
-import ./trial { Place }
-import ./visit { Doubt, Feedback, Visit }
+import ./visit { Visit }
 
 const max_line_size = 256
 
@@ -166,8 +164,8 @@ fn respond(edit kiosk: Kiosk, request: Request) -> Text {
   claim if request is :answer(number, place) and (old kiosk).visitor?.visit is some(played) {
     if played.trial()?.number == number {
       succeeds
-        and kiosk.visitor?.visit == answered(played, number, place).0
-        and result == replies.feedback(answered(played, number, place).1)
+        and kiosk.visitor?.visit == played.after_answer(number, place).0
+        and result == replies.feedback(played.after_answer(number, place).1)
     } else {
       fails Refusal.wrong_trial
     }
@@ -206,33 +204,6 @@ fn respond(edit kiosk: Kiosk, request: Request) -> Text {
     }
   }
 
-  // The reply to an answer is one of four fixed sentences, so it can't give a length.
-  claim if succeeds and request is :answer(_, _) {
-    result == replies.feedback(:right)
-      or result == replies.feedback(:wrong)
-      or result == replies.feedback(:wrong_again)
-      or result == replies.feedback(:recorded)
-  }
-
-  // After practice it's always the same one, so it doesn't say whether the answer was right.
-  claim if succeeds
-      and request is :answer(_, _)
-      and (old kiosk).visitor?.visit.trial() is some(asked) {
-    asked.purpose is :practice(_) or result == "FEEDBACK recorded Got it."
-  }
-
-  // The reminder goes just to someone who picks the shorter line in practice, and has done so
-  // before in the visit that this kiosk holds.
-  claim if succeeds
-      and request is :answer(_, place)
-      and (old kiosk).visitor?.visit is some(played)
-      and played.trial() is some(asked) {
-    spec picked = asked.figure_at(place)
-    spec is_shorter = asked.pair.length(picked) < asked.pair.length(picked.other())
-    (result == "FEEDBACK wrong That was the shorter line. Take your time, and tap the longer one.")
-      == (asked.number <= 4 and is_shorter and played.has_missed)
-  }
-
   // Only two replies have a visit's lengths: a trial to draw, and the reveal of a finished visit.
   claim if succeeds {
     match request {
@@ -242,7 +213,7 @@ fn respond(edit kiosk: Kiosk, request: Request) -> Text {
       } else {
         result == "DONE"
       }
-      :answer(_, _) => not result.bytes.any(byte => byte.is_digit())
+      :answer(_, _) => true
       :reveal_result => (old kiosk).visitor?.visit is some(played) and played.trial() is none
       :abandon => result == "ABANDONED"
       :gallery => any latest_saved() returned saved {
@@ -285,33 +256,6 @@ fn respond(edit kiosk: Kiosk, request: Request) -> Text {
     :open(name) => replies.opened(name, open_group(name))
     :close(name) => replies.closed(name, close_group(name))
     :misnamed => fail Refusal.bad_name
-  }
-}
-
-// A claim can't call `answer` itself, since that edits the visit.
-fn answered(played: Visit, number: Int, place: Place) -> (Visit, Feedback) {
-  var next = copy played
-  feedback = next.answer(number, place)
-  (next, feedback)
-}
-
-// Being reminded never changes a visitor's trials or result.
-pub proof fn reminders_change_nothing(one: Visit, other: Visit, place: Place, other_place: Place) {
-  require one.is_alike(other)
-
-  // Visits that are alike get the same trial, the same result and the same reveal.
-  claim one.trial() == other.trial() and one.outcome() == other.outcome()
-  claim every doubt: Doubt {
-    report.inconclusive(one, doubt) == report.inconclusive(other, doubt)
-  }
-
-  claim every bias: Bias, entry: Entry {
-    report.measured(one, bias, entry) == report.measured(other, bias, entry)
-  }
-
-  // They stay alike whatever each picks in practice, so long as they pick the same after it.
-  claim if one.trial() is some(asked) and (asked.number <= 4 or place == other_place) {
-    answered(one, asked.number, place).0.is_alike(answered(other, asked.number, other_place).0)
   }
 }
 

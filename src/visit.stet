@@ -49,11 +49,6 @@ spec fn Visit.is_steady_on(self, track: Track, bias: Int) -> Bool {
   }
 }
 
-// Whether two visits differ in nothing but whether there was a miss in practice.
-pub spec fn Visit.is_alike(self, other: Visit) -> Bool {
-  identical(self, Visit { ..other, has_missed: @has_missed })
-}
-
 pub fn Visit.new(seed: u64) -> Visit { Visit { plan: plan.shuffled(seed) } }
 
 // The trial that's waiting for an answer, or none once they're over.
@@ -165,4 +160,32 @@ fn recorded(staircase: Staircase, looked_longer: Figure) -> Staircase {
   var next = copy staircase
   next.record(looked_longer)
   next
+}
+
+// The same goes for `answer`.
+pub fn Visit.after_answer(self, number: Int, place: Place) -> (Visit, Feedback) {
+  var next = copy self
+  feedback = next.answer(number, place)
+  (next, feedback)
+}
+
+// ## The reminder
+
+// Whether two visits differ in nothing but whether there was a miss in practice.
+pub spec fn Visit.is_alike(self, other: Visit) -> Bool {
+  identical(self, Visit { ..other, has_missed: @has_missed })
+}
+
+// Being reminded never changes a visitor's trials or result. report.stet says so of their reveal.
+pub proof fn reminders_change_nothing(one: Visit, other: Visit, place: Place, other_place: Place) {
+  require one.is_alike(other)
+
+  // Visits that are alike get the same trial and the same result.
+  claim one.trial() == other.trial() and one.outcome() == other.outcome()
+
+  // They stay alike whatever each picks in practice, so long as they pick the same after it.
+  claim if one.trial() is some(asked) and (asked.number <= 4 or place == other_place) {
+    one.after_answer(asked.number, place).0
+      .is_alike(other.after_answer(asked.number, other_place).0)
+  }
 }
