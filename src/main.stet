@@ -10,18 +10,11 @@ import server/listener
 import server/mailbox
 import server/saved_state
 import ./kiosk { Kiosk }
+import ./requests
 import ./saver { close_group, enter_gallery, open_group }
 import ./stalls
 import ./state { database, save_closing, save_opening, save_visitor }
 import ./talk
-
-// A request enters one visitor at most, and only with the result of a visit that it has finished.
-claim before enter_gallery(measurement, membership) inside talk.respond {
-  not enter_gallery called
-    and any Kiosk.finish(_) returned finished {
-      finished.1 == :measured(measurement) and finished.0.membership == membership
-    }
-}
 
 // Only REVEAL, OPEN and CLOSE ask for a change, and the store makes no change but one that's asked
 // for.
@@ -35,12 +28,14 @@ claim never uses save_closing except [saver.make_changes]
 // What the kiosks read only ever comes from the store.
 claim never uses saver.Latest.set except [saver.publish]
 
-// Between requests, nothing can start, answer or finish a visit, or open or close a group.
-claim never uses open_group except [talk.respond]
-claim never uses close_group except [talk.respond]
-claim never uses Kiosk.start except [talk.respond]
-claim never uses Kiosk.answer except [talk.respond]
-claim never uses Kiosk.finish except [talk.respond]
+// Between requests, nothing can start, answer or finish a visit, enter a visitor, or open or close
+// a group. The claims on `respond` say when a request does.
+claim never uses enter_gallery except [requests.respond]
+claim never uses open_group except [requests.respond]
+claim never uses close_group except [requests.respond]
+claim never uses Kiosk.start except [requests.respond]
+claim never uses Kiosk.answer except [requests.respond]
+claim never uses Kiosk.finish except [requests.respond]
 
 data Options is cli.Cli {
   listen: net.Address,  // where kiosks connect

@@ -49,7 +49,12 @@ spec fn Visit.is_steady_on(self, track: Track, bias: Int) -> Bool {
   }
 }
 
-pub fn Visit.new(seed: u64) -> Visit { Visit { plan: plan.shuffled(seed) } }
+pub fn Visit.new(seed: u64) -> Visit {
+  // It begins with no answers and no misses.
+  claim result.answered == 0 and result.responses.is_empty() and not result.has_missed
+
+  Visit { plan: plan.shuffled(seed) }
+}
 
 // The trial that's waiting for an answer, or none once they're over.
 pub fn Visit.trial(self) -> Trial? {
