@@ -11,28 +11,30 @@ import server/mailbox
 import server/saved_state
 import ./kiosk { Kiosk }
 import ./requests
-import ./saver { close_group, enter_gallery, open_group }
 import ./stalls
-import ./state { database, save_closing, save_opening, save_visitor }
+import ./state { commit_closing, commit_opening, commit_visitor, database }
+import ./store_client { ask_to_close, ask_to_count, ask_to_open }
+import ./store_link { Changes, Latest, Snapshot }
+import ./store_thread
 import ./talk
 
 // Only REVEAL, OPEN and CLOSE ask for a change, and the store makes no change but one that's asked
 // for.
-claim never uses mailbox.call except [enter_gallery, open_group, close_group]
-claim never uses saved_state.Database.change except [save_visitor, save_opening, save_closing]
+claim never uses mailbox.call except [ask_to_count, ask_to_open, ask_to_close]
+claim never uses saved_state.Database.change except [commit_visitor, commit_opening, commit_closing]
 claim never uses saved_state.Database.write
-claim never uses save_visitor except [saver.make_changes]
-claim never uses save_opening except [saver.make_changes]
-claim never uses save_closing except [saver.make_changes]
+claim never uses commit_visitor except [store_thread.make_changes]
+claim never uses commit_opening except [store_thread.make_changes]
+claim never uses commit_closing except [store_thread.make_changes]
 
 // What the kiosks read only ever comes from the store.
-claim never uses saver.Latest.set except [saver.publish]
+claim never uses Latest.set except [store_thread.publish]
 
-// Between requests, nothing can start, answer or finish a visit, enter a visitor, or open or close
+// Between requests, nothing can start, answer or finish a visit, count a visitor, or open or close
 // a group. The claims on `respond` say when a request does.
-claim never uses enter_gallery except [requests.respond]
-claim never uses open_group except [requests.respond]
-claim never uses close_group except [requests.respond]
+claim never uses ask_to_count except [requests.respond]
+claim never uses ask_to_open except [requests.respond]
+claim never uses ask_to_close except [requests.respond]
 claim never uses Kiosk.start except [requests.respond]
 claim never uses Kiosk.answer except [requests.respond]
 claim never uses Kiosk.finish except [requests.respond]
@@ -61,14 +63,14 @@ fn main() {
   options = cli.read<Options>("illusion")
   folder: Path = options.data?.path() else "data"
   with saved_state.Store = database.open_in(folder) {
-    with saver.Changes = mailbox.new(),
-        saver.Latest = saver.Snapshot(database.state()),
+    with Changes = mailbox.new(),
+        Latest = Snapshot(database.state()),
         stalls.Stalls = stalls.Watch(Clock.monotonic()) {
       // The store and its upkeep have main's thread, and the kiosks have a second, even on one CPU.
       database.upkeep().run(() => cores.each(2, core => {
-        if core == 0 { return saver.run() }
+        if core == 0 { return store_thread.run() }
         serve(options.listen)
-        saver.Changes.close()
+        Changes.close()
       }))
     }
   }

@@ -5,7 +5,7 @@ import ./group { Group, Name }
 import ./lengths { as_percent, Bias }
 import ./plan { max_trials, min_trials, practice_trials, Purpose }
 import ./refusal { Refusal }
-import ./saver { Saved }
+import ./store_client { Saved }
 import ./trial { Place, Trial }
 import ./visit { Feedback, Visit }
 

@@ -2,8 +2,8 @@
 import ./gallery { Comparison }
 import ./lengths { as_percent, Bias, pair_differing_by }
 import ./replies
-import ./saver { Entry }
 import ./state { Standing }
+import ./store_client { Entry }
 import ./trial { Place }
 import ./visit { Doubt, Response, Visit }
 

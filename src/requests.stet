@@ -4,7 +4,7 @@ import ./protocol { Request }
 import ./refusal { Refusal }
 import ./replies
 import ./report
-import ./saver { close_group, enter_gallery, latest_saved, open_group }
+import ./store_client { ask_to_close, ask_to_count, latest_saved, ask_to_open }
 import ./visit { Visit }
 
 // The claims go request by request, in the order of the code. They give every reply exactly, so
@@ -60,25 +60,25 @@ pub fn respond(edit kiosk: Kiosk, request: Request) -> Text {
     }
   }
 
-  // REVEAL is accepted just when the trials are over. It ends the visit, enters any bias, and
+  // REVEAL is accepted just when the trials are over. It ends the visit, counts any bias, and
   // reports that same bias with what the gallery said.
   claim if request is :reveal_result and old kiosk.visitor is some(was) {
     succeeds == (was.visit.trial() is none)
       and if was.visit.outcome() is some(outcome) {
         succeeds and kiosk.visitor is none and match outcome {
           :inconclusive(doubt) => result == report.inconclusive(was.visit, doubt)
-          :measured(measurement) => any enter_gallery(_, _) returned entry {
+          :measured(measurement) => any ask_to_count(_, _) returned entry {
             result == report.measured(was.visit, measurement.bias, entry)
           }
         }
       }
   }
 
-  // Only REVEAL enters a visitor. It does so once at most, after it has ended their visit, and with
+  // Only REVEAL counts a visitor. It does so once at most, after it has ended their visit, and with
   // that visit's own result and group.
-  claim before enter_gallery(measurement, membership) {
+  claim before ask_to_count(measurement, membership) {
     request is :reveal_result
-      and enter_gallery never called
+      and ask_to_count never called
       and Kiosk.finish returned _
       and old kiosk.visitor is some(was)
       and was.visit.outcome() == :measured(measurement)
@@ -118,20 +118,22 @@ pub fn respond(edit kiosk: Kiosk, request: Request) -> Text {
 
   // Only OPEN opens a group, and it's the one that it names. It's always tried, and is refused only
   // if its change is.
-  claim before open_group(name) { request == :open(name) }
+  claim before ask_to_open(name) { request == :open(name) }
   claim if request is :open(name) {
-    open_group(name) called and succeeds == (open_group returned _)
+    ask_to_open(name) called and succeeds == (ask_to_open returned _)
   }
 
-  claim every open_group(name) returned saved { succeeds and result == replies.opened(name, saved) }
+  claim every ask_to_open(name) returned saved {
+    succeeds and result == replies.opened(name, saved)
+  }
 
   // The same goes for CLOSE.
-  claim before close_group(name) { request == :close(name) }
+  claim before ask_to_close(name) { request == :close(name) }
   claim if request is :close(name) {
-    close_group(name) called and succeeds == (close_group returned _)
+    ask_to_close(name) called and succeeds == (ask_to_close returned _)
   }
 
-  claim every close_group(name) returned saved {
+  claim every ask_to_close(name) returned saved {
     succeeds and result == replies.closed(name, saved)
   }
 
@@ -155,8 +157,8 @@ pub fn respond(edit kiosk: Kiosk, request: Request) -> Text {
     :chart(none) => replies.gallery_chart(latest_saved().gallery())
     :chart(some(name)) => replies.group_chart(name, latest_saved().group(name).members)
     :groups => replies.group_list(latest_saved().open_groups())
-    :open(name) => replies.opened(name, open_group(name))
-    :close(name) => replies.closed(name, close_group(name))
+    :open(name) => replies.opened(name, ask_to_open(name))
+    :close(name) => replies.closed(name, ask_to_close(name))
     :misnamed => fail Refusal.bad_name
   }
 }
@@ -165,7 +167,7 @@ fn reveal_result(edit kiosk: Kiosk) -> Text {
   (visitor, outcome) = kiosk.finish()
   match outcome {
     :measured(measurement) => {
-      entry = enter_gallery(measurement, visitor.membership)
+      entry = ask_to_count(measurement, visitor.membership)
       report.measured(visitor.visit, measurement.bias, entry)
     }
     :inconclusive(doubt) => report.inconclusive(visitor.visit, doubt)

@@ -13,6 +13,11 @@ const max_groups = 100
 
 data Tally { visitors: Size }
 
+// The gallery and a group both count visitors by bias, but are saved in different shapes, which
+// have to stay so that existing data opens. The gallery came first, with a row for each bias, so
+// counting a visitor writes one small row, and `rules` checks just the rows that changed. A group
+// is a single row that holds a whole Gallery, so that opening or closing it adds or removes just
+// that row.
 pub type State {
   tallies: store.Table<Bias, Tally> = store.Table(),
   groups: store.Table<Name, Group> = store.Table(),  // Just those that are open.
@@ -95,47 +100,6 @@ fn State.peers(self, bias: Bias, membership: Membership?) -> Peers? {
   Peers { group: member.name, earlier: (try @group_of(member)).members.compare(bias) }
 }
 
-// Compares a visitor with the earlier ones and adds them, to the gallery and to their group, in one
-// change.
-pub fn save_visitor(measurement: Measurement, membership: Membership?) -> Standing {
-  claim saved_state.Database.change.calls.size == 1
-  claim succeeds == (saved_state.Database.change returned _)
-  claim every saved_state.Database<State>.change<Standing>(_, _) returned standing {
-    succeeds and result == standing
-  }
-
-  database.change(rules.no_caller(), (state, _) => {
-    // The change adds one visitor, at the bias that was measured, and touches no other count.
-    claim every bias: Bias {
-      state.visitors_at(bias) == (old state).visitors_at(bias) + Int(bias == measurement.bias)
-    }
-
-    // It adds them at that same bias to the very group that they started in, if that's open, and
-    // changes no other group.
-    claim every name: Name {
-      if (old state).groups.row(name) is some(was)
-          and membership is some(member)
-          and member.name == name
-          and member.serial == was.serial {
-        state.groups.row(name) is some(now) and every bias: Bias {
-          now.members.visitors_at(bias)
-            == was.members.visitors_at(bias) + Int(bias == measurement.bias)
-        }
-      } else {
-        state.groups.row(name) == (old state).groups.row(name)
-      }
-    }
-
-    // They're compared with the gallery and the group as they were, so not with themselves.
-    claim result == (old state).standing(measurement.bias, membership)
-
-    compared = state.standing(measurement.bias, membership)
-    state.add_visitor(measurement.bias)
-    if membership is some(member) { state.add_member(member, measurement.bias) }
-    compared
-  })
-}
-
 // ## Groups
 
 pub spec fn State.is_open(self, name: Name) -> Bool { @groups.row(name) is not none }
@@ -174,7 +138,7 @@ fn State.add_member(edit self, member: Membership, bias: Bias) {
   @groups.put(member.name, group)
 }
 
-fn State.open(edit self, name: Name) {
+fn State.add_group(edit self, name: Name) {
   claim if (old self).is_open(name) {
     fails Refusal.group_exists
   } else if (old self).groups.size() >= 100 {
@@ -190,11 +154,55 @@ fn State.open(edit self, name: Name) {
   @groups.insert(name, Group { serial: @last_serial, members: Gallery.new() })
 }
 
-fn State.close(edit self, name: Name) {
+fn State.remove_group(edit self, name: Name) {
   claim if (old self).is_open(name) { succeeds } else { fails Refusal.no_group }
 
   if not @groups.has(name) { fail Refusal.no_group }
   @groups.remove(name)
+}
+
+// ## Commits
+// These run only on the store's thread. Each makes one change, and returns once that's on disk.
+
+// Compares a visitor with the earlier ones and adds them, to the gallery and to their group, in one
+// change.
+pub fn commit_visitor(measurement: Measurement, membership: Membership?) -> Standing {
+  claim saved_state.Database.change.calls.size == 1
+  claim succeeds == (saved_state.Database.change returned _)
+  claim every saved_state.Database<State>.change<Standing>(_, _) returned standing {
+    succeeds and result == standing
+  }
+
+  database.change(rules.no_caller(), (state, _) => {
+    // The change adds one visitor, at the bias that was measured, and touches no other count.
+    claim every bias: Bias {
+      state.visitors_at(bias) == (old state).visitors_at(bias) + Int(bias == measurement.bias)
+    }
+
+    // It adds them at that same bias to the very group that they started in, if that's open, and
+    // changes no other group.
+    claim every name: Name {
+      if (old state).groups.row(name) is some(was)
+          and membership is some(member)
+          and member.name == name
+          and member.serial == was.serial {
+        state.groups.row(name) is some(now) and every bias: Bias {
+          now.members.visitors_at(bias)
+            == was.members.visitors_at(bias) + Int(bias == measurement.bias)
+        }
+      } else {
+        state.groups.row(name) == (old state).groups.row(name)
+      }
+    }
+
+    // They're compared with the gallery and the group as they were, so not with themselves.
+    claim result == (old state).standing(measurement.bias, membership)
+
+    compared = state.standing(measurement.bias, membership)
+    state.add_visitor(measurement.bias)
+    if membership is some(member) { state.add_member(member, measurement.bias) }
+    compared
+  })
 }
 
 // Whether the gallery, and every group but this one, are as they were.
@@ -204,7 +212,7 @@ spec fn State.differs_only_in(self, before: State, name: Name) -> Bool {
   }
 }
 
-pub fn save_opening(name: Name) {
+pub fn commit_opening(name: Name) {
   claim saved_state.Database.change.calls.size == 1
   claim succeeds == (saved_state.Database.change returned _)
 
@@ -219,11 +227,11 @@ pub fn save_opening(name: Name) {
         and every bias: Bias { group.members.visitors_at(bias) == 0 }
     }
 
-    state.open(name)
+    state.add_group(name)
   })
 }
 
-pub fn save_closing(name: Name) {
+pub fn commit_closing(name: Name) {
   claim saved_state.Database.change.calls.size == 1
   claim succeeds == (saved_state.Database.change returned _)
 
@@ -231,6 +239,6 @@ pub fn save_closing(name: Name) {
     claim state.differs_only_in(old state, name) and not state.is_open(name)
     claim succeeds == (old state).is_open(name)
 
-    state.close(name)
+    state.remove_group(name)
   })
 }

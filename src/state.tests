@@ -5,7 +5,7 @@
 fn is_allowed(make_edit: fn(edit State)) -> Bool {
   var before = State {}
   before.add_visitor(200)
-  before.open("oak") catch _ { panic("refused") }
+  before.add_group("oak") catch _ { panic("refused") }
 
   var after = copy before, tx = saved_state.fake_tx("", Moment.epoch())
   make_edit(edit after)
@@ -28,7 +28,7 @@ test "a visitor can't be removed" {
 }
 
 test "a group can't take a serial that has been given out, or change its own" {
-  expect is_allowed(state => state.open("elm") catch _ { panic("refused") })
+  expect is_allowed(state => state.add_group("elm") catch _ { panic("refused") })
   expect not is_allowed(state => state.groups.put("elm", Group {
     serial: 1,
     members: Gallery.new(),
