@@ -4,8 +4,8 @@ import ./gallery { Gallery }
 import ./group { Group, Name }
 import ./lengths { as_percent, Bias }
 import ./plan { max_trials, min_trials, practice_trials, Purpose }
+import ./receipt { Saved }
 import ./refusal { Refusal }
-import ./store_client { Saved }
 import ./trial { Place, Trial }
 import ./visit { Feedback, Visit }
 
@@ -99,12 +99,16 @@ fn with_bars(heading: Str, gallery: Gallery) -> Text {
   "{heading}\n{bars.join("\n")}\nEND"
 }
 
-pub fn opened(name: Name, outcome: Saved) -> Text {
-  if outcome is :yes { "OPENED {name}" } else { "UNSURE {name}" }
-}
+pub fn opened(name: Name, saved: Saved) -> Text { group_change("OPENED", name, saved) }
 
-pub fn closed(name: Name, outcome: Saved) -> Text {
-  if outcome is :yes { "CLOSED {name}" } else { "UNSURE {name}" }
+pub fn closed(name: Name, saved: Saved) -> Text { group_change("CLOSED", name, saved) }
+
+fn group_change(done: Str, name: Name, saved: Saved) -> Text {
+  match saved {
+    :yes => "{done} {name}"
+    :no => refused(:not_saved)
+    :unknown => "UNSURE {name}"
+  }
 }
 
 pub fn percent_or_none(bias: Bias?) -> Text { as_percent(bias else return "none") }

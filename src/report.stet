@@ -1,9 +1,8 @@
 // Words the reveal. Its SAY lines are for the visitor to read, and the rest are for the kiosk.
 import ./gallery { Comparison }
 import ./lengths { as_percent, Bias, pair_differing_by }
+import ./receipt { Entry, Standing }
 import ./replies
-import ./state { Standing }
-import ./store_client { Entry }
 import ./trial { Place }
 import ./visit { Doubt, Response, Visit }
 

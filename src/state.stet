@@ -3,9 +3,10 @@
 import server/rules
 import server/saved_state
 import server/store
-import ./gallery { Comparison, Gallery }
+import ./gallery { Gallery }
 import ./group { Group, Membership, Name }
 import ./lengths { Bias }
+import ./receipt { Peers, Standing }
 import ./refusal { Refusal }
 import ./visit { Measurement }
 
@@ -73,10 +74,6 @@ fn State.add_visitor(edit self, bias: Bias) {
 
   @tallies.put(bias, Tally { visitors: @visitors_at(bias) + 1 })
 }
-
-// Where a bias stands among everyone, and among the visitor's own group if that's still open.
-pub data Standing { earlier: Comparison, peers: Peers? }
-pub data Peers { group: Name, earlier: Comparison }
 
 pub fn State.standing(self, bias: Bias, membership: Membership?) -> Standing {
   claim result.earlier == @gallery().compare(bias) and result.peers == @peers(bias, membership)

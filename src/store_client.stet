@@ -1,9 +1,9 @@
 // Runs on the kiosks' thread, and is their only way to the store. See store_link.stet.
 import server/mailbox
 import ./group { Membership, Name }
-import ./refusal { Refusal }
+import ./receipt { Entry, Saved }
 import ./stalls
-import ./state { Standing, State }
+import ./state { State }
 import ./store_link { Change, Changes, Latest, Reply }
 import ./visit { Measurement }
 
@@ -25,10 +25,13 @@ fn ask_for(change: Change) -> Reply {
   stalls.watch_during(() => mailbox.call(Changes, change) catch e { Reply.failed(e) })
 }
 
-// Whether a visitor is now in the gallery. A save that fails may still have reached the disk.
-pub type Counted = yes | no | unknown
-
-pub data Entry { standing: Standing, counted: Counted }
+fn how_saved(reply: Reply) -> Saved {
+  match reply {
+    :saved(_) => :yes
+    :refused(_) => :no
+    :failed(e) => if e.had_no_effect() { :no } else { :unknown }
+  }
+}
 
 // If a visitor can't be saved, they still get a comparison. It isn't tried again, since that could
 // count them twice.
@@ -37,57 +40,42 @@ pub fn ask_to_count(measurement: Measurement, membership: Membership?) -> Entry 
 
   // The visitor is told "yes" just when the change was saved, and then gets its comparison.
   claim every ask_for(_) returned reply {
-    if reply is :entered(standing) {
-      result == Entry { standing, counted: :yes }
-    } else {
-      result.counted is not :yes
-    }
+    (result.counted is :yes) == (reply is :saved(_))
+      and if reply is :saved(some(standing)) { result.standing == standing }
   }
 
   // Otherwise they're compared with a state that was read before the change, so can't include them.
   claim before latest_saved() { ask_for never called }
-  claim result.counted is :yes or any latest_saved() returned saved {
-    result.standing == saved.standing(measurement.bias, membership)
-  }
+  claim (any ask_for(_) returned reply { reply is :saved(some(_)) })
+    or any latest_saved() returned saved {
+      result.standing == saved.standing(measurement.bias, membership)
+    }
 
   on_arrival = latest_saved()
-  match ask_for(:count(measurement, membership)) {
-    :entered(standing) => Entry { standing, counted: :yes }
-    :failed(e) => {
-      Log.line("can't save a visitor's result: {e}")
-      counted: Counted = if e.had_no_effect() { :no } else { :unknown }
-      Entry { standing: on_arrival.standing(measurement.bias, membership), counted }
-    }
-    :group_changed | :refused(_) => panic("a visitor got a group's reply")
-  }
-}
+  reply = ask_for(:count(measurement, membership))
+  if reply is :saved(some(standing)) { return Entry { standing, counted: :yes } }
 
-// How a change to a group ended, if it wasn't refused.
-pub type Saved = yes | unknown
+  if reply is :failed(e) { Log.line("can't save a visitor's result: {e}") }
+  Entry { standing: on_arrival.standing(measurement.bias, membership), counted: how_saved(reply) }
+}
 
 pub fn ask_to_open(name: Name) -> Saved {
   claim ask_for.calls.size == 1 and ask_for(:open(name)) called
-  claim (succeeds and result is :yes) == (ask_for returned :group_changed)
+  claim every ask_for(_) returned reply { (succeeds and result is :yes) == (reply is :saved(_)) }
 
-  how_saved(name, ask_for(:open(name)))
+  how_group_saved(name, ask_for(:open(name)))
 }
 
 pub fn ask_to_close(name: Name) -> Saved {
   claim ask_for.calls.size == 1 and ask_for(:close(name)) called
-  claim (succeeds and result is :yes) == (ask_for returned :group_changed)
+  claim every ask_for(_) returned reply { (succeeds and result is :yes) == (reply is :saved(_)) }
 
-  how_saved(name, ask_for(:close(name)))
+  how_group_saved(name, ask_for(:close(name)))
 }
 
-fn how_saved(name: Name, reply: Reply) -> Saved {
-  match reply {
-    :group_changed => :yes
-    :refused(reason) => fail reason
-    :failed(e) => {
-      Log.line("can't save a change to the group {name}: {e}")
-      if e.had_no_effect() { fail Refusal.not_saved }
-      :unknown
-    }
-    :entered(_) => panic("a group got a visitor's reply")
-  }
+// Fails if the change was refused.
+fn how_group_saved(name: Name, reply: Reply) -> Saved {
+  if reply is :refused(reason) { fail reason }
+  if reply is :failed(e) { Log.line("can't save a change to the group {name}: {e}") }
+  how_saved(reply)
 }

@@ -9,14 +9,22 @@
 import error
 import server/mailbox
 import ./group { Membership, Name }
+import ./receipt { Standing }
 import ./refusal { Refusal }
-import ./state { Standing, State }
+import ./state { State }
 import ./visit { Measurement }
 
 pub type Change = count(Measurement, Membership?) | open(Name) | close(Name)
-pub type Reply = entered(Standing) | group_changed | refused(Refusal) | failed(error.Error)
 
+// Every kind of change ends in one of the same three ways.
+pub type Reply =
+  | saved(Standing?)     // If it counted a visitor, this is where they stood just before.
+  | refused(Refusal)     // The state didn't allow it.
+  | failed(error.Error)  // The disk failed, or the server is stopping.
+
+// All kinds share one mailbox, so that a REVEAL and a CLOSE are made in the order that they came.
 pub locked port Changes = mailbox.Mailbox<Change, Reply>
+
 pub locked port Latest = Snapshot { get, set }
 
 pub type Snapshot { saved: Frozen<State> }

@@ -5,7 +5,7 @@ import server/mailbox
 import server/saved_state
 import server/store
 import ./refusal { Refusal }
-import ./state { State, commit_closing, commit_opening, commit_visitor, database }
+import ./state { commit_closing, commit_opening, commit_visitor, database, State }
 import ./store_link { Change, Changes, Latest, Reply }
 
 // Returns once `Changes` is closed.
@@ -38,12 +38,13 @@ pub fn make_changes() {
     claim commit_visitor.calls.size + commit_opening.calls.size + commit_closing.calls.size == 1
 
     // The reply says that it was saved just when it was, and the kiosks can see it by then.
-    claim (result is :entered(_)) == (commit_visitor returned _)
+    claim (result is :saved(_))
+      == (commit_visitor returned _ or commit_opening returned _ or commit_closing returned _)
     claim every commit_visitor(_, _) returned standing {
-      result is :entered(told) and told == standing
+      result is :saved(some(told)) and told == standing
     }
 
-    claim (result is :group_changed) == (commit_opening returned _ or commit_closing returned _)
+    claim (result is :saved(some(_))) == (commit_visitor returned _)
     claim after saved_state.Database.change(_, _) returned _ { publish called }
 
     reply = make(change)
@@ -55,7 +56,7 @@ pub fn make_changes() {
 fn make(change: Change) -> Reply {
   {
     match change {
-      :count(measurement, membership) => return :entered(commit_visitor(measurement, membership))
+      :count(measurement, membership) => return :saved(commit_visitor(measurement, membership))
       :open(name) => commit_opening(name)
       :close(name) => commit_closing(name)
     }
@@ -66,5 +67,5 @@ fn make(change: Change) -> Reply {
     }
   }
 
-  :group_changed
+  :saved(none)
 }
