@@ -1,17 +1,92 @@
 # Measure Your Own Illusion
 
-A TCP server that runs museum kiosks through practice, trials and a reveal, to measure how strongly
-the Müller-Lyer illusion fools each visitor.
+Two equal lines can look different when one has arrowheads and the other has tails. That's the
+Müller-Lyer illusion, and this server lets a museum's visitors measure how strongly it fools them.
+Kiosks connect over TCP, draw the pairs of lines that the server chooses, and send back which line
+looked longer. At the end, each visitor learns their result, and how it compares with earlier
+visitors'. The kiosks' screens aren't part of this project.
+
+## Running it
+Build the server, and start it from the project's folder:
 
     stet build
     tmp/main --listen 127.0.0.1:7000 --data data
 
-The gallery's statistics are saved in the `--data` folder. They're only a count of visitors for each
-bias, in the whole gallery and in each open group. [Backing up](#backing-up) says how to copy the
-data safely.
+It prints `listening on 127.0.0.1:7000` when it's ready, and Ctrl-C stops it. The first start makes the
+`--data` folder, and warns that there was no data. That folder holds only a count of visitors for each
+bias, in the whole gallery and in each open group. [Backing up](#backing-up) says how to copy it safely.
 
 There's no sign-in or encryption, so listen only on the kiosks' own network. Anyone who can reach the
 port can add made-up visitors, which no request removes, close any group, or take every connection.
+
+| Exit code | What it means |
+|-|-|
+| 0 | The server was stopped cleanly. |
+| 1 | It failed for a reason that isn't below, such as that its port is in use. |
+| 2 | An option is wrong or missing, or `DATA_THERE=1` is set and there's no data. |
+| 3 | Another server is using the data. |
+| 4 | The data is damaged. |
+
+## A first visit
+Any program that sends lines over TCP can be a kiosk, so you can type requests into `nc 127.0.0.1 7000`.
+But a visit has at least 44 trials, so this plays one for you. Start a server with no data, and paste
+this into bash in another terminal. The server will count these made-up visitors, so don't use the
+museum's data.
+
+```bash
+exec 3<>/dev/tcp/127.0.0.1/7000
+
+# Sends a request, and prints it with its reply.
+ask() {
+  echo "> $*"; echo "$*" >&3
+  while read -r reply <&3; do
+    echo "$reply"
+    [[ $1 =~ REVEAL|CHART|GROUPS && ! $reply =~ ^(END|ERR) ]] || break
+  done
+}
+
+# Plays a visitor whose bias is $1 tenths of a percent, in the group $2 if there is one.
+visit() {
+  ask START $2
+  while ask NEXT; [[ $reply == TRIAL* ]]; do
+    IFS=' =:' read -r _ number _ _ figure top _ _ bottom <<< "$reply"
+    if [[ $figure == tails ]]; then top=$((top + $1)); else bottom=$((bottom + $1)); fi
+    if ((top > bottom)); then ask ANSWER $number top; else ask ANSWER $number bottom; fi
+  done
+  ask REVEAL
+}
+
+visit 205
+```
+
+It prints the lines below, where `…` stands for those that are left out. Every visit is shuffled, so the
+`TRIAL`, `ANSWER` and `SAW` lines differ from run to run. The others are always the same.
+
+    > START
+    STARTED practice=4 min_trials=44 max_trials=60
+    > NEXT
+    TRIAL 1 practice top=tails:600 bottom=arrowheads:1800
+    > ANSWER 1 bottom
+    FEEDBACK right Yes, that line is longer.
+    …
+    > NEXT
+    TRIAL 44 test top=arrowheads:1220 bottom=tails:1000
+    > ANSWER 44 top
+    FEEDBACK recorded Got it.
+    > NEXT
+    DONE
+    > REVEAL
+    RESULT measured bias=21.0
+    CHECKS taken=8 failed=0
+    MATCH top=arrowheads:1210 bottom=tails:1000
+    EARLIER visitors=0 median=none lower=0 same=0 higher=0
+    COUNTED yes
+    SAY The lines looked equal to you when the one with arrowheads was really 21.0% longer.
+    SAY You're the first visitor to be measured here.
+    SAW 5 check top=arrowheads:1800 bottom=tails:600 picked=top
+    …
+    SAW 44 staircase top=arrowheads:1220 bottom=tails:1000 picked=top
+    END
 
 ## How it measures
 Each trial shows two lines, one above the other. One has arrowheads, `<--->`, and the other has
@@ -35,6 +110,13 @@ with arrowheads has to be for the two to look equal, as a percentage of the line
 - **The estimates have to agree.** If they're more than 12.0 points apart, once each is rounded to a
   tenth, the result is inconclusive, and there are no extra trials.
 
+### How well it measures
+These figures are all from simulated visitors, and no real ones have tried it. A *steady* visitor, who
+always picks the line that their bias makes look longer, gets a result at every bias from -40% to
++79.9%. Nine in ten whose sight varies by 5% of the line, and who mis-tap once in fifty, are measured to
+within 4 points. One mis-tap keeps a bias from 0% to 40% within about 2 points, but two can put it over
+6 points out. Fewer than one in twenty who tap at random get a result.
+
 The 12-point limit stops some honest visitors, and lets a few guessers through. Of simulated visitors who
 would otherwise get a bias, it stops:
 - about 95 in 100 who guess on all but the obvious pairs
@@ -48,6 +130,8 @@ stops some who are just in range: half of them get a bias at -35% or +75%, and t
 
 ## The protocol
 A kiosk keeps a connection open, and has one visitor at a time. Requests and replies are lines.
+A request's words are separated by any spaces or tabs, and capitals matter. A line that's cut off by a
+hang-up isn't run.
 
 | Request | Reply |
 |-|-|
@@ -65,36 +149,12 @@ A kiosk keeps a connection open, and has one visitor at a time. Requests and rep
 
 The visitor reads only the sentences of `FEEDBACK` and `SAY` lines. A trial's lengths are for drawing,
 and mustn't be printed before the reveal. They run from 600 to 1800, in units that the kiosk scales
-to its screen. Here's a visit, whose order of trials is different each time:
-
-    > START
-    STARTED practice=4 min_trials=44 max_trials=60
-    > NEXT
-    TRIAL 1 practice top=tails:600 bottom=arrowheads:1800
-    > ANSWER 1 bottom
-    FEEDBACK right Yes, that line is longer.
-    …
-    > NEXT
-    TRIAL 44 test top=arrowheads:1260 bottom=tails:1000
-    > ANSWER 44 top
-    FEEDBACK recorded Got it.
-    > NEXT
-    DONE
-    > REVEAL
-    RESULT measured bias=22.3
-    CHECKS taken=8 failed=0
-    MATCH top=arrowheads:1223 bottom=tails:1000
-    EARLIER visitors=2948 median=19.8 lower=1839 same=17 higher=1092
-    COUNTED yes
-    SAY The lines looked equal to you when the one with arrowheads was really 22.3% longer.
-    SAY Of 2,948 earlier visitors, 1,839 had a lower bias than yours and 1,092 a higher one. The typical bias is 19.8%.
-    SAW 5 check top=arrowheads:1800 bottom=tails:600 picked=top
-    …
-    SAW 44 staircase top=arrowheads:1260 bottom=tails:1000 picked=top
-    END
+to its screen. [A first visit](#a-first-visit) shows a reveal, in which:
 
 - `MATCH` is the pair that looks equal to this visitor, and `SAW` gives the true lengths in each
   trial after practice.
+- `EARLIER` counts the earlier visitors whose bias was lower, the same and higher, and gives their
+  median.
 - `COUNTED` says whether the visitor is now in the gallery. If the disk fails, they still get their
   reveal, and it's `no` or `unknown`.
 - An inconclusive reveal begins `RESULT inconclusive reason=…`, with the first of these that applies:
@@ -125,23 +185,29 @@ of these replies. Each later one gets the reminder, whether or not the misses we
 ## Groups and charts
 A group lets a class spread over several kiosks, and then see its own results beside everyone's. Every
 kiosk can use every group, and **any kiosk can close any group,** which loses its figures for good.
-Here's a class's visit, in which the third pupil's reveal is shown:
+To see a class of three, carry on from the first visit, in the same terminal:
+
+```bash
+ask OPEN oak-5
+for bias in 105 305 205; do visit $bias oak-5; done
+ask CHART oak-5
+ask CLOSE oak-5
+```
+
+This is the third pupil's reveal, and the chart. None of these lines differs from run to run.
 
     > OPEN oak-5
     OPENED oak-5
-    …
-    > START oak-5
-    STARTED practice=4 min_trials=44 max_trials=60
     …
     > REVEAL
     RESULT measured bias=21.0
     CHECKS taken=8 failed=0
     MATCH top=arrowheads:1210 bottom=tails:1000
-    EARLIER visitors=3 median=30.9 lower=1 same=0 higher=2
+    EARLIER visitors=3 median=21.0 lower=1 same=1 higher=1
     PEERS group=oak-5 visitors=2 median=10.8 lower=1 same=0 higher=1
     COUNTED yes
     SAY The lines looked equal to you when the one with arrowheads was really 21.0% longer.
-    SAY Of 3 earlier visitors, 1 had a lower bias than yours and 2 a higher one. The typical bias is 30.9%.
+    SAY Of 3 earlier visitors, 1 had a lower bias than yours and 1 a higher one. The typical bias is 21.0%.
     SAY Of 2 earlier visitors in your group, 1 had a lower bias than yours and 1 a higher one.
     …
     END
@@ -212,109 +278,39 @@ To restore, which loses whatever was saved after the backup:
    folder. Otherwise it would begin a new gallery there.
 4. Before any visitor plays, check that `GALLERY` and `GROUPS` give the replies that you kept.
 
-## What's proved
-The proofs start from a parsed request, and most stop before the reply is turned into text. So a
-visitor's bias and counts are proved, but the lines that report them, such as `RESULT` and `COUNTED`,
-are only tested. The proofs assume that Stet's libraries, such as the store, the listener and the
-mailbox between their threads, work as documented, and they don't rule out a panic.
+## What's proved, and what's only tested
+`stet prove` shows that these promises hold however a visitor answers. The proofs begin once a request
+has been parsed, and most stop before its reply is put into words. They assume that Stet's libraries,
+such as the store, work as documented, and they don't rule out a panic.
 
-**No lengths before the reveal**
-- An accepted answer's reply is one of four fixed sentences, none of which has a digit. After
-  practice it's always the same one.
-- `START`, `ABANDON`, `DONE` and refusals have fixed wording, and `GALLERY`, `GROUPS` and `CHART`
-  are worked out from what's saved alone. The reply to `OPEN` or `CLOSE` depends only on the name and
-  on how the change ended. `REVEAL` is refused until the last trial has been answered.
-- A trial is a single `TRIAL` line, which is worded alike for a check and a staircase. It does have
-  the lengths, and it's up to the kiosk not to print them.
-- Each reply or refusal is sent before the next request is read, so none waits behind a reveal.
-- A connection sends nothing else, apart from its `BYE`. The code that sends `idle`, `full`,
-  `shutdown` and a long line's `bad_request` has no proof, but isn't given the visit.
+- **The answers aren't given away.** Feedback never has a length in it, and after practice it's always
+  the same. The reveal is refused until the last trial is answered. `TRIAL` does carry the lengths, and
+  it's up to the kiosk not to print them.
+- **Practice doesn't count.** Neither its answers nor the reminder changes a visitor's trials or result.
+  The reminder comes just at a visit's second miss in practice, and at each later one there.
+- **The result follows the method.** Every finished visit has had all eight checks. It's inconclusive
+  just for the reasons in [How it measures](#how-it-measures), and otherwise gets the bias that's
+  described there.
+- **A steady visitor isn't misled.** If their bias is from -40% to +80%, any bias that they're given is
+  within 2 points of it. They're never called inconsistent.
+- **The gallery counts only visitors who finish with a bias.** Each is added once, at that bias, and is
+  ranked correctly among just those before them. Abandoned and inconclusive visits stay out. That nobody
+  ever leaves the gallery is also checked at every save.
+- **A class's figures are its own.** A member is added to the gallery and to the very group that they
+  started in, if it's still open, in one save. Opening or closing a group changes neither the gallery nor
+  another group. A chart has each of its visitors in exactly one bar, the right one.
+- **Waiting for a reply doesn't use up a visitor's two minutes.** Once they've had those minutes without
+  answering, their visit is over.
 
-**The trials and the result**
-- Each accepted `START` makes a new visit from 64 freshly drawn random bits.
-- Just the first four trials are practice, and answering one changes nothing in the visit but the
-  trial's number and whether there has been a miss. The trials end as described above, and every
-  finished visit has had all eight checks, each with one line three times as long as the other.
-- `NEXT` is refused just when there's no visit. The current trial can always be answered, and no
-  other can.
-- A staircase's trial shows that staircase's difference, and its answer moves that staircase alone.
-- A staircase moves against the line that looked longer, by steps that halve at its first three
-  reversals and never grow.
-- A finished visit with two or more failed checks is inconclusive for that reason, whatever its
-  staircases did. One with fewer is `unsettled` just when it has two or more pushes past an end, or a
-  staircase hasn't reversed six times. Any other gets the bias that's described above just when its
-  estimates are within 12.0 points, and is otherwise `inconsistent`.
-- A steady visitor, who always picks the line that their bias makes look longer, is never given a
-  result more than 2 points from that bias, if it's between -40% and +80%. If they're steady on
-  just one staircase, whatever they do on the other, they're never given one more than 8 points out.
-- A visitor who is steady on both staircases, at any one bias, is never `inconsistent`. If it's from
-  -39.9% to +79.9%, the rule about pushes never changes their result.
+These are only tested, by `stet test --scripts`:
 
-**The reminder**
-- An answer gets the reminder just when it's accepted, picks the shorter line in practice, and follows
-  another such miss in the visit that its kiosk holds. Each accepted `START` begins with no misses.
-- Missing in practice, and being reminded, never changes a visitor's trials, result or reveal.
-
-**The gallery**
-- A visit ends at `ABANDON`, at the next accepted `START`, or once its visitor has had two minutes
-  with no accepted answer. No request brings an ended visit back, and a refused one leaves the visit
-  as it was.
-- Only `REVEAL` writes to the gallery, and only for a finished visit that the kiosk still holds and
-  that has a bias. So abandoned and inconclusive visits stay out. Such a reveal is always accepted,
-  asks for exactly one save, and ends the visit.
-- That save adds one visitor at the measured bias, and changes no other count in the gallery. The
-  visitor is marked as counted just when the store's reply says that it succeeded.
-- `lower`, `same` and `higher` count the visitors saved before this one whose bias is below, equal to
-  and above theirs, and the median is those visitors' median. If the save fails, they're from the
-  gallery as it was when the reveal began.
-- None of the gallery's counts ever goes down, and no save adds more than one visitor. Both are also
-  checked at every save.
-
-**Groups and charts**
-- `START name` and `CHART name` are accepted just when that group is open. A visit belongs to the
-  group that had the name at its `START`, and after a plain `START` to none.
-- The save that adds a visitor to the gallery also adds them to that very group, once and at the
-  same bias, if it's still open. It changes no other group, and a new group starts empty.
-- A name that's opened again is another group. Every save checks this as well.
-- A visitor is compared with their group just when it's still open, in the same way and at the same
-  moment as with the gallery.
-- Only `OPEN` opens a group and only `CLOSE` closes one, and it's the group that they name. Neither
-  changes the gallery, another group or the kiosk's visit.
-- Unless the store fails, `OPEN` makes a group just when the name is free and fewer than 100 are open,
-  and `CLOSE` removes one just when it's open. Each is marked as saved just when the store's reply says
-  that its one save succeeded. That the kiosk otherwise gets the right `ERR` is only tested.
-- A chart's first line and its bars come from one reading of what's saved. Each of the 24 bars counts
-  just the visitors whose bias is in its range, and the bars add up to all of the chart's visitors.
-
-**Waiting for the server**
-- The time from when a request is taken up until its reply is ready is never added to the visitor's
-  two minutes, and the time from then until the next request is, apart from stalls. Only `START` and an
-  accepted answer restart them.
-- A stall is a gap of over a second between two checks of the clock, while a save is marked as waiting.
-  That saves are marked, and the clock checked often enough meanwhile, is only tested.
-- The code that serves a kiosk never uses the store or a file itself. It asks for changes through the
-  mailbox, and reads a snapshot of what's saved, which is renewed after each save and before its reply.
-
-**Only tested:**
-- Parsing requests and names, and turning a trial, a result, the gallery, a group or a chart into
-  text. That includes the `PEERS` line, `OPENED`, `CLOSED` and which groups `GROUPS` lists. Of that
-  text, it's proved only that `TRIAL` gives its trial's number, that `TRIAL` and `SAW` give each
-  line its own place and length, and that `SAW` ends with the line that was picked.
-- That a connection carries its own kiosk, and so its visitor's misses, from one request to the next,
-  and forgets the visit when it closes.
-- The wording of the replies to a right answer and to a first miss.
-- That the shuffle varies every position, keeps the staircases level, and shows each kind of trial
-  both ways up. Where the staircases start, and the size of their first step.
-- That a steady visitor does get a result, at every bias from -40% to +79.9%. Nine in ten noisy ones
-  are measured to within 4 points, and fewer than one in twenty who tap at random get a result. One
-  mis-tap keeps a bias from 0% to 40% within about 2 points, but two can still put it over 6 points
-  out. All are simulated, and no real visitors have tried it.
-- How many guessers and honest visitors the 12-point limit stops, and how many near or beyond the ends
-  of the range get a bias.
-- That kiosks can finish at the same time, that a counted visitor survives a crash or a power
-  failure, and whether a failed save says `no` or `unknown`.
-- That groups survive those too, that no crash parts a member's two counts, and whether a failed
-  `OPEN` or `CLOSE` says `ERR not_saved` or `UNSURE`.
-- That the store and the kiosks run on separate threads, so a request that saves nothing doesn't wait
-  for the disk. That's tried on the built server, with a save that hangs for 200 seconds.
-- When the server says `BYE`.
+- The server parses requests, words its replies and says `BYE` as described here. That includes the
+  lines that report a result, such as `RESULT` and `COUNTED`, and which `ERR` an `OPEN` or `CLOSE` gets.
+- Each connection keeps its own visitor from one request to the next, and kiosks can act at once.
+- The trials are well shuffled, and the staircases start where they should, with the right first step.
+- Visitors fare as [How well it measures](#how-well-it-measures) says. That a steady visitor gets a
+  result at all is among those figures.
+- Counted visitors and groups survive a crash or a power failure, and a failed save is reported truthfully.
+- A slow disk doesn't hold up a kiosk that isn't saving, and a stall of the whole server during a save
+  costs nobody their visit. slow/hung_disk.stet, which is run by hand, hangs a save for 200 seconds.
+- The exit codes are as listed, and a backup can be restored.
